@@ -1,0 +1,80 @@
+// The cooperative's feeds, farms and trucks, and how they're read from JSON.
+import json { Json }
+import ./location { Location }
+
+// Kilograms, litres and the like. The bound keeps the product of two amounts within an Int.
+pub type Amount = Int where 1 <= it <= 1_000_000_000
+
+// Names are printed on tickets, where a line break could pass for an instruction.
+pub type Name = Text where is_name(it), "must not be blank or hold control characters"
+
+pub fn is_name(text: Str) -> Bool {
+  not text.is_blank() and not text.char_list().any(char => char.is_unsafe_to_print())
+}
+
+// `never_after`, `carried` and `pipe_carried` have no defaults, so that leaving one out can't be
+// taken to mean that no cleanout is needed.
+pub data Feed { name: Name, kg_per_m3: Amount, never_after: List<Text> }
+pub data Farm { name: Name, location: Location }
+
+// `carried` names every feed since the last cleanout, as a truck's `pipe_carried` does.
+pub data Compartment { litres: Amount, carried: List<Text> }
+
+pub data Truck {
+  name: Name,
+  max_kg: Amount,
+  trips: u32 = 1,
+  pipe_carried: List<Text>,
+  compartments: List<Compartment>,
+}
+
+pub data Cooperative is Json {
+  mill: Location,
+  nearby_km: u32,
+  feeds: List<Feed>,
+  farms: List<Farm>,
+  trucks: List<Truck>,
+}
+
+// A mistake in one of the dispatcher's files.
+pub data InvalidInput { message: Text }
+
+pub fn parse(text: Str) -> Cooperative {
+  cooperative = json.decode_strict<Cooperative>(text) catch e {
+    fail InvalidInput { message: "{e}" }
+  }
+
+  check_distinct("feeds", cooperative.feeds.map(feed => feed.name[..]))
+  check_distinct("farms", cooperative.farms.map(farm => farm.name[..]))
+  check_distinct("trucks", cooperative.trucks.map(truck => truck.name[..]))
+  for feed in cooperative.feeds {
+    cooperative.check_feeds(feed.never_after, "feed {feed.name}")
+  }
+
+  for truck in cooperative.trucks {
+    cooperative.check_feeds(truck.pipe_carried, "truck {truck.name}, pipe")
+    for at, compartment in truck.compartments {
+      cooperative.check_feeds(compartment.carried, "truck {truck.name}, compartment {at + 1}")
+    }
+  }
+
+  cooperative
+}
+
+fn check_distinct(kind: Str, names: [Str]) {
+  var seen = Set<Text>()
+  for name in names {
+    if not seen.add(name) {
+      fail InvalidInput { message: "two {kind} are named \"{name}\"" }
+    }
+  }
+}
+
+// A misspelled feed would match no rule, and its cleanout would be missed.
+fn Cooperative.check_feeds(self, names: [Text], place: Str) {
+  for name in names {
+    if not @feeds.any(feed => feed.name == name) {
+      fail InvalidInput { message: "{place}: unknown feed {json.quote(name)}" }
+    }
+  }
+}

@@ -1,0 +1,62 @@
+import random
+import ./load { Load }
+import ./samples { Kind, order_of, truck_of }
+
+fn fit(truck: Truck, orders: List<Order>) -> List<Int?>? {
+  best_fit(truck, orders, try any_fit(truck, orders))
+}
+
+test "the largest order doesn't always get the largest compartment" {
+  orders: List<Order> = [order_of(:pig, 3000, 3000), order_of(:pig, 2500, 2500)]
+  expect fit(truck_of(9000, [3000, 5000, 3000]), orders) == [0, 1, 0]
+}
+
+test "orders never share a compartment, however much room it has" {
+  expect fit(truck_of(9000, [9000]), [order_of(:pig, 1, 2), order_of(:pig, 3, 4)]) is none
+  expect fit(truck_of(9000, []), [order_of(:pig, 1, 2)]) is none
+}
+
+test "an order is trimmed to save a cleanout, but not below its minimum" {
+  var truck = truck_of(9000, [4000, 2000])
+  truck.compartments[0].carried = ["medicated"]
+  expect fit(truck, [order_of(:dairy, 1300, 2000)]) == [none, 0]
+  expect fit(truck, [order_of(:dairy, 1301, 2000)]) == [0, none]
+}
+
+test "a truck with too many compartments to try every way is still filled" {
+  truck = truck_of(50_000, List.filled_by(30, at => 1000 + 37 * at))
+  orders = List.filled_by(10, at => order_of(:pig, 1000 + 150 * at, 3000))
+  expect fit(truck, orders) is some(owners) and Load.of(truck, orders, owners, false) is not none
+}
+
+fn cost_of(truck: Truck, orders: [Order], owners: [Int?]) -> (Int, Int, Int)? {
+  built = try Load.of(truck, orders, owners, false)
+  cleaned = List.filled_by(owners.size, at => built.cleans_compartment(at)).count(yes => yes)
+  (cleaned, -built.deliveries.sum(each => each.kg()), owners.count(owner => owner is not none))
+}
+
+fn least_cost_of_all_ways(truck: Truck, orders: [Order], owners: List<Int?>) -> (Int, Int, Int)? {
+  if owners.size == truck.compartments.size { return cost_of(truck, orders, owners) }
+  var choices: List<Int?> = [none]
+  for at in 0..orders.size { choices.push(at) }
+  choices.filter_map(owner => least_cost_of_all_ways(truck, orders, owners + [owner])).min()
+}
+
+test "the search does as well as trying every way" {
+  var rng = random.new(u64(each(0..300)))
+  var truck = truck_of(
+    2000 + rng.below(6000),
+    List.filled_by(1 + rng.below(5), _ => 500 + 500 * rng.below(8)),
+  )
+  for edit compartment in truck.compartments { compartment.carried = [Kind.all[rng.below(4)].name] }
+  orders = List.filled_by(1 + rng.below(3), _ => {
+    min_kg = 250 + 250 * rng.below(10)
+    order_of(Kind.all[rng.below(4)], min_kg, min_kg + 400 * rng.below(4))
+  })
+
+  least = least_cost_of_all_ways(truck, orders, [])
+  match fit(truck, orders) {
+    some(owners) => expect least is not none and cost_of(truck, orders, owners) == least
+    none => expect least is none
+  }
+}

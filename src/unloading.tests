@@ -1,0 +1,76 @@
+import random
+import ./cooperative { Feed }
+import ./samples { Kind, order_of }
+
+fn route(carried: List<Text>, orders: List<Order>) -> Route {
+  best_route(samples.mill, carried, orders)
+}
+
+test "medicated feed goes last, even if that's a detour" {
+  orders: List<Order> = [
+    order_of(:dairy, 1, 1, 5, 0),
+    order_of(:medicated, 1, 1, 5, 5),
+    order_of(:dairy, 1, 1, 0, 5),
+  ]
+  expect route([], orders).sequence.last() == 1
+}
+
+test "the pipe is cleaned at the mill if that saves a cleanout on the road" {
+  layer = Order {
+    ..order_of(:pig, 1, 1),
+    feed: Feed { name: "layer", kg_per_m3: 500, never_after: ["dairy"] },
+  }
+
+  expect route(["medicated"], [order_of(:dairy, 1, 1), layer])
+    == Route { sequence: [1, 0], cleans_pipe_at_mill: true }
+}
+
+test "a load with too many orders to try every way is still routed" {
+  orders = List.filled_by(25, at => order_of(Kind.all[at % 4], 1, 1, at * 7 % 11, at * 5 % 13))
+  expect route([], orders).sequence.sorted() == List<Int>.filled_by(25, at => at)
+}
+
+// Returns none for a route that comes back to a farm.
+fn cost_of(way: Route, carried: [Text], orders: [Order]) -> (Int, Int, Int)? {
+  in_turn = way.sequence.map(at => orders[at])
+  var visits = in_turn.map(order => order.farm.name)
+  visits.dedup()
+  if Set.of(visits).size != visits.size { return none }
+
+  cleaned = cleanouts.plan_pipe(
+    carried,
+    in_turn.map(order => order.feed),
+    way.cleans_pipe_at_mill,
+  ).cleaned_before
+  (
+    cleaned.count(yes => yes),
+    cleaned[1..].count(yes => yes),
+    round_trip_metres(samples.mill, in_turn),
+  )
+}
+
+fn all_routes(size: Int, sequence: List<Int>) -> List<Route> {
+  if sequence.size == size {
+    return [false, true].map(cleans_pipe_at_mill => Route { sequence, cleans_pipe_at_mill })
+  }
+
+  var routes = List<Route>()
+  for next in 0..size {
+    if not sequence.has(next) { routes.append(all_routes(size, sequence + [next])) }
+  }
+
+  routes
+}
+
+test "the search does as well as trying every route" {
+  var rng = random.new(u64(each(0..200)))
+  carried: List<Text> = [Kind.all[rng.below(4)].name]
+  orders = List.filled_by(
+    1 + rng.below(5),
+    _ => order_of(Kind.all[rng.below(4)], 1, 1, rng.below(4), rng.below(3)),
+  )
+  least = all_routes(orders.size, []).filter_map(way => cost_of(way, carried, orders)).min()
+  found = route(carried, orders)
+  expect found.sequence.sorted() == List<Int>.filled_by(orders.size, at => at)
+  expect cost_of(found, carried, orders) == least
+}

@@ -1,5 +1,5 @@
 // Feeds, orders and trucks for the tests to share.
-import ./cooperative { Amount, Compartment, Farm, Feed, Truck }
+import ./cooperative { Amount, Compartment, Cooperative, Farm, Feed, Truck }
 import ./location { Location }
 import ./orders { Order }
 
@@ -44,4 +44,9 @@ pub fn order_of(
 pub fn truck_of(max_kg: Amount, sizes: List<Int>) -> Truck {
   compartments = sizes.map(litres => Compartment { litres, carried: [] })
   Truck { name: "truck {max_kg}", max_kg, pipe_carried: [], compartments }
+}
+
+// A cooperative whose farms count as nearby within 10 km. Orders bring their own farms and feeds.
+pub fn day_with(trucks: List<Truck>) -> Cooperative {
+  Cooperative { mill, nearby_km: 10, feeds: [], farms: [], trucks }
 }

@@ -1,0 +1,43 @@
+import ./samples { day_with, order_of, truck_of }
+
+// Shows each group as its truck and its orders.
+fn grouped(trucks: List<Truck>, orders: List<Order>) -> Text {
+  group(day_with(trucks), orders).map(each => "{each.truck}: {each.members.sorted()}").join(", ")
+}
+
+fn small() -> Truck { truck_of(3000, [3000, 3000]) }
+fn large() -> Truck { truck_of(9000, [6000, 6000, 6000]) }
+fn pig(kg: Int, east: Int) -> Order { order_of(:pig, kg, kg, east) }
+
+test "orders share a load only if every two farms are near each other" {
+  expect grouped([large(), large()], [pig(1, 0), pig(1, 10), pig(1, 11)]) == "0: [0, 1], 1: [2]"
+}
+
+test "an order joins the closer of two loads" {
+  expect grouped([large(), large()], [pig(1, 0), pig(1, 12), pig(1, 7)]) == "0: [0], 1: [1, 2]"
+}
+
+test "a load takes the smallest truck, and moves to a larger one as it grows" {
+  expect grouped([large(), small()], [pig(2000, 0)]) == "1: [0]"
+  expect grouped([large(), small()], [pig(2000, 0), pig(2000, 1)]) == "0: [0, 1]"
+}
+
+test "small orders give up the only truck that a large one fits" {
+  expect grouped([large(), small(), small()], [pig(2000, 0), pig(2000, 1), pig(9000, 50)])
+    == "1: [0], 2: [1], 0: [2]"
+}
+
+test "an urgent order isn't left behind for a later one" {
+  expect grouped([large()], [pig(100, 0), pig(9000, 0), pig(100, 0)]) == "0: [0, 2]"
+}
+
+test "a truck makes no more trips than it has" {
+  orders: List<Order> = [pig(3000, 0), pig(3000, 0), pig(3000, 0)]
+  expect grouped([Truck { ..small(), trips: 2 }], orders) == "0: [0], 0: [1]"
+  expect grouped([Truck { ..small(), trips: 0 }], orders) == ""
+}
+
+test "a truck that needs no cleaning is preferred" {
+  dirty = Truck { ..small(), pipe_carried: ["medicated"] }
+  expect grouped([dirty, large()], [order_of(:dairy, 1, 1)]) == "1: [0]"
+}

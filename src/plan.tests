@@ -1,0 +1,54 @@
+import random
+import ./samples { Kind, day_with, order_of, truck_of }
+
+test "a third trip is cleaned of what the first one carried" {
+  truck = Truck { ..truck_of(3000, [6000]), trips: 3 }
+  orders: List<Order> = [order_of(:medicated, 9, 9), order_of(:pig, 9, 9), order_of(:dairy, 9, 9)]
+  plan = make(day_with([truck]), orders)
+  expect plan.rounds[0].map(trip => trip.cleans_compartment(0)) == [false, false, true]
+  expect plan.rounds[0].map(trip => trip.pipe.cleaned_before[0]) == [false, false, true]
+}
+
+test "a waiting order says whether any truck could carry it" {
+  orders: List<Order> = [
+    order_of(:pig, 2000, 2000),
+    order_of(:pig, 1, 1),
+    order_of(:pig, 2001, 2001),
+    order_of(:dairy, 2501, 2501),
+  ]
+  plan = make(day_with([truck_of(2500, [4000])]), orders)
+  expect plan.waiting.map(each => each.reason) == [:no_room, :too_large, :too_large]
+}
+
+test "the final checks reject a lost order, a repeated one and distant farms" {
+  orders: List<Order> = [order_of(:pig, 1, 1, 0), order_of(:pig, 2, 2, 8)]
+  plan = make(day_with([truck_of(2500, [4000, 4000])]), orders)
+  expect not plan.has_each_once(orders + [order_of(:pig, 3, 3)])
+  repeated = Plan { ..plan, waiting: [Waiting { order: orders[0], reason: :no_room }] }
+  expect not repeated.has_each_once(orders)
+  expect not plan.keeps_nearby(7)
+}
+
+test "no truck makes too many trips, and no order waits while a spare trip could carry it" {
+  var rng = random.new(u64(each(0..300)))
+  trucks = List.filled_by(rng.below(4), _ => {
+    sizes = List<Int>.filled_by(rng.below(5), _ => 1000 + rng.below(5000))
+    Truck { ..truck_of(2000 + rng.below(8000), sizes), trips: u32(rng.below(4)) }
+  })
+
+  orders = List.filled_by(rng.below(14), at => {
+    min_kg = 1 + rng.below(5000)
+    order = order_of(Kind.all[rng.below(4)], min_kg, min_kg + rng.below(900), rng.below(20))
+    Order { ..order, id: "{at}" }
+  })
+
+  plan = make(day_with(trucks), orders)
+  for at, truck in trucks {
+    expect plan.rounds[at].size <= truck.trips
+    if plan.rounds[at].size == truck.trips { continue }
+    for left in plan.waiting {
+      room_kg = truck.compartments.sum(each => each.litres * left.order.feed.kg_per_m3 / 1000)
+      expect left.order.min_kg > min(room_kg, truck.max_kg)
+    }
+  }
+}

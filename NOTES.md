@@ -18,3 +18,20 @@
    a cleanout between. That holds from one trip to the next, too.
 5. No order is lost or delivered twice: it's on one load, or it's listed as waiting.
 6. Only farms that are near each other share a load.
+
+## Other rules
+- Orders are placed as they're listed. One that has a place may be moved to another load for a later
+  order, but is never left waiting for it.
+- An order joins the closest load that can take it before it gets a trip of its own, even if that
+  costs a cleanout.
+- A new load prefers the truck with the fewest traces that its feeds may not follow, then the one
+  with the fewest trips so far, and then the smallest. A truck makes its most urgent load first.
+- Compartments are chosen for the fewest cleanouts, then the most feed, then the fewest compartments.
+- Two orders never share a compartment, even if they're for the same farm and feed.
+- When weight is short, each order gets its minimum, and the rest is shared in proportion to how much
+  more each could take. An order's compartments are filled to the same level.
+- The unloading order has the fewest pipe cleanouts, then the fewest on the road, then the shortest
+  round trip. A trip visits each farm once, and compartments can be emptied in any order.
+- A rule goes one way: if dairy may not follow broiler, broiler may still follow dairy.
+- Names of feeds and farms have to match exactly. An unknown or repeated name stops the run.
+- Weights, volumes and densities are whole numbers from 1 to a billion. Capacity is rounded down.

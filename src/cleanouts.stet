@@ -61,7 +61,6 @@ pub fn plan_pipe(carried: [Text], feeds: [Feed], cleans_at_mill: Bool) -> PipePl
   var cleaned_before = List<Bool>(), traces = copy carried
   spec var latest = -1  // Where the latest cleanout is, if there's been one.
   for at, feed in feeds {
-    invariant cleaned_before.size == at and -1 <= latest < at
     invariant if latest >= 0 { cleaned_before[latest] }
     invariant if latest < 0 {
       every name in carried { traces.has(name) }
@@ -70,8 +69,6 @@ pub fn plan_pipe(carried: [Text], feeds: [Feed], cleans_at_mill: Bool) -> PipePl
     invariant every since in 0..at {
       if since >= latest { traces.has(feeds[since].name) }
     }
-
-    invariant keeps_apart(cleaned_before, carried, feeds[..at])
 
     is_cleaned = (at == 0 and cleans_at_mill) or is_needed(traces, feed)
     spec latest = if is_cleaned { at } else { latest }

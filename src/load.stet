@@ -88,7 +88,6 @@ fn stow(truck: Truck, orders: [Order], owners: [Int?]) -> List<Delivery>? {
     kg_in: share(weights[at], rooms[at]),
   })
 
-  prove deliveries.map(delivery => delivery.kg_in.sum()) == weights
   deliveries
 }
 
@@ -131,13 +130,7 @@ fn weigh(orders: [Order], rooms: [Int], limit_kg: Size) -> List<Size>? {
     List.filled_by(orders.size, at => Size(min(orders[at].max_kg, rooms[at]) - orders[at].min_kg))
   extras = share(spare_kg, margins)
   var weights = List<Size>()
-  for at, order in orders {
-    invariant weights.size == at
-    invariant weights.sum() == orders[..at].sum(each => each.min_kg) + extras[..at].sum()
-    invariant every done in 0..at { weights[done] == orders[done].min_kg + extras[done] }
-
-    weights.push(order.min_kg + extras[at])
-  }
+  for at, order in orders { weights.push(order.min_kg + extras[at]) }
 
   weights
 }

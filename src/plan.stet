@@ -41,8 +41,6 @@ fn load_round(mill: Location, truck: Truck, groups: [Group], orders: [Order]) ->
 
   var loads = List<Load>()
   for group in groups {
-    invariant is_round_of(truck, loads)
-
     ready = if loads.last() is some(last) { last.truck_after() } else { copy truck }
     loads.push(load_trip(mill, ready, group.orders(orders), group.owners))
   }

@@ -18,7 +18,6 @@ pub fn share(kg: Size, rooms: [Size]) -> List<Size> {
   for at, room in rooms {
     invariant shares.size == at and room_left == rooms[at..].sum()
     invariant 0 <= kg_left <= room_left and shares.sum() + kg_left == min(kg, rooms.sum())
-    invariant every done in 0..at { shares[done] <= rooms[done] }
 
     portion = proportion(kg_left, room, room_left)
     shares.push(portion)

@@ -74,11 +74,18 @@ fn Board.place_all(edit self, members: [Int]) -> Bool {
   true
 }
 
-// The groups in which every farm is near this order's, the closest first.
+// The groups in which every farm is near this order's, the closest first. It leaves out those that
+// are plainly full, which on a busy day saves measuring most of the distances.
 fn Board.groups_near(self, order: Int) -> List<Int> {
   farm = @orders[order].farm
+  spare = @spare_trucks()
   var near = List<(Int, Int)>()
   for at, each in @groups {
+    kg = @orders[order].min_kg + each.members.sum(other => @orders[other].min_kg)
+    count = each.members.size + 1
+    has_room = may_carry(@trucks[each.truck], kg, count)
+      or spare.any(other => may_carry(@trucks[other.truck], kg, count))
+    if not has_room { continue }
     if each.members.all(other => are_nearby(farm, @orders[other].farm, @nearby_km)) {
       metres = each.members.sum(other => farm.location.metres_to(@orders[other].farm.location))
       near.push((metres / each.members.size, at))
@@ -86,6 +93,19 @@ fn Board.groups_near(self, order: Int) -> List<Int> {
   }
 
   near.sorted().map(((_, at)) => at)
+}
+
+fn may_carry(truck: Truck, kg: Int, order_count: Int) -> Bool {
+  kg <= truck.max_kg and order_count <= truck.compartments.size
+}
+
+data SpareTruck { truck: Int, trips_planned: Int }
+
+// The trucks that can make another trip.
+fn Board.spare_trucks(self) -> List<SpareTruck> {
+  var all = List.filled_by(@trucks.size, truck => SpareTruck { truck, trips_planned: 0 })
+  for each in @groups { all[each.truck].trips_planned += 1 }
+  all.filter(each => each.trips_planned < @trucks[each.truck].trips)
 }
 
 fn Board.fit(self, truck: Int, members: [Int]) -> Group? {
@@ -96,17 +116,11 @@ fn Board.fit(self, truck: Int, members: [Int]) -> Group? {
 // Of the trucks with a trip to spare, prefers the one that's least likely to need cleaning, then
 // the one with the fewest trips so far, and then the smallest.
 fn Board.fit_spare_trip(self, members: [Int]) -> Group? {
-  var trips = List.filled(@trucks.size, 0)
-  for each in @groups { trips[each.truck] += 1 }
+  ranked = @spare_trucks().map(spare => {
+    (@clashes(spare.truck, members), spare.trips_planned, @trucks[spare.truck].max_kg, spare.truck)
+  })
 
-  var spare = List<(Int, Int, Int, Int)>()
-  for at, truck in @trucks {
-    if trips[at] < truck.trips {
-      spare.push((@clashes(at, members), trips[at], truck.max_kg, at))
-    }
-  }
-
-  for (_, _, _, at) in spare.sorted() {
+  for (_, _, _, at) in ranked.sorted() {
     if @fit(at, members) is some(fitted) { return fitted }
   }
 

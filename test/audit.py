@@ -3,6 +3,8 @@
 
 It shares no code with the program, and follows each truck's traces by itself.
 """
+import copy
+import itertools
 import json
 import math
 import os
@@ -10,6 +12,9 @@ import random
 import re
 import subprocess
 import time
+
+NO_ROOM = "no room on today's trips"
+TOO_LARGE = "too large for any truck: split it"
 
 
 def generate(rng, order_count, truck_count, most_compartments):
@@ -70,49 +75,141 @@ def km_between(a, b):
 
 
 def rows(table):
-    return [re.split(r"  +", line) for line in table.splitlines() if line[:1].isdigit()]
+    """The cells of a table, below its heading."""
+    return [re.split(r"  +", line) for line in table.splitlines()[1:]]
 
 
-def carry(traces, instruction, feed):
-    if instruction.startswith("CLEAN"):
+def capacity(compartment, feed):
+    return compartment["litres"] * feed["kg_per_m3"] // 1000
+
+
+def clashes(traces, feed):
+    return bool(set(traces) & set(feed["never_after"]))
+
+
+def carry(traces, is_cleaned, feed):
+    if is_cleaned:
         traces.clear()
-    assert not set(traces) & set(feed["never_after"]), f"{feed} follows {traces}"
+    assert not clashes(traces, feed), f"{feed} follows {traces}"
     traces.append(feed["name"])
 
 
-def audit_ticket(ticket, truck, cooperative, orders):
-    """Returns the orders that the ticket delivers, and updates the truck's traces."""
-    feeds = {feed["name"]: feed for feed in cooperative["feeds"]}
-    places = {farm["name"]: farm["location"] for farm in cooperative["farms"]}
-    loading, unloading = ticket.strip().split("\n\n")
+def check_traces(printed, traces):
+    assert sorted(printed.split(", ")) == sorted(set(traces) or ["(clean)"])
 
-    aboard = {}
-    assert len(rows(loading)) == len(truck["compartments"])
-    for at, (_, instruction, feed, kg, _, order, farm, left) in enumerate(rows(loading)):
-        compartment = truck["compartments"][at]
-        if feed != "(empty)":
-            assert (farm, feed) == orders[order][:2]
-            assert 0 < int(kg) * 1000 <= compartment["litres"] * feeds[feed]["kg_per_m3"]
-            carry(compartment["carried"], instruction, feeds[feed])
-            aboard.setdefault(order, {})[str(at + 1)] = int(kg)
-        assert set(left.split(", ")) == set(compartment["carried"] or ["(clean)"])
-    assert sum(sum(parts.values()) for parts in aboard.values()) <= truck["max_kg"]
 
-    delivered, stops = [], []
-    for _, instruction, farm, order, feed, kg, _, sources in rows(unloading):
-        parts = aboard.pop(order)
-        assert (farm, feed) == orders[order][:2] and sources.split(", ") == list(parts)
-        assert orders[order][2] <= int(kg) == sum(parts.values()) <= orders[order][3]
-        carry(truck["pipe_carried"], instruction, feeds[feed])
-        assert farm not in stops or farm == stops[-1], "a farm is visited twice"
-        for other in stops:
-            # Distances are taken to the nearest metre.
-            assert round(km_between(places[farm], places[other]), 3) <= cooperative["nearby_km"]
-        stops.append(farm)
-        delivered.append(order)
-    assert not aboard, "feed is left on the truck"
-    assert set(unloading.split("afterward: ")[1].split(", ")) == set(truck["pipe_carried"])
-    return delivered
+class Audit:
+    """Follows one day's printout, as the mill and the drivers would."""
+
+    def __init__(self, cooperative, orders):
+        self.cooperative, self.orders = cooperative, orders
+        self.feeds = {feed["name"]: feed for feed in cooperative["feeds"]}
+        self.places = {farm["name"]: farm["location"] for farm in cooperative["farms"]}
+        self.trucks = {truck["name"]: copy.deepcopy(truck) for truck in cooperative["trucks"]}
+        self.trips = {name: [] for name in self.trucks}
+        self.delivered, self.waiting = [], []
+        self.kg = self.compartment_cleanouts = self.pipe_cleanouts = 0
+
+    def printout(self, output):
+        before, *sections, totals = output.split("== ")
+        assert before == ""
+        for section in sections:
+            title, body = section.strip().split("\n", 1)
+            if title == "Waiting":
+                assert section is sections[-1]
+                self.waiting_list(body)
+            else:
+                self.ticket(title, body)
+        assert sorted(self.delivered + self.waiting) == sorted(self.orders)
+        assert totals.splitlines() == [
+            "Totals",
+            f"Loads: {sum(map(len, self.trips.values()))}, with {self.kg} kg",
+            f"Orders: {len(self.delivered)} loaded, {len(self.waiting)} waiting",
+            f"Cleanouts: {self.compartment_cleanouts} of compartments, "
+            f"{self.pipe_cleanouts} of pipes",
+        ]
+
+    def ticket(self, title, body):
+        pattern = r"(.+), trip (\d+): (\d+) of (\d+) kg, about (\d+) km"
+        name, *numbers = re.fullmatch(pattern, title).groups()
+        number, kg, limit, km = map(int, numbers)
+        truck, trips = self.trucks[name], self.trips[name]
+        tables, traces = body.split("\nPipe's traces afterward: ")
+        loading, unloading = tables.split("\n\n")
+
+        aboard = self.load(rows(loading), truck)
+        assert kg == sum(sum(parts.values()) for parts in aboard.values())
+        assert kg <= limit == truck["max_kg"]
+        self.kg += kg
+
+        self.route([row[2] for row in rows(unloading)], km)
+        self.unload(rows(unloading), truck, aboard)
+        check_traces(traces, truck["pipe_carried"])
+
+        trips.append(min(map(list(self.orders).index, aboard)))
+        assert number == len(trips) <= truck["trips"]
+        assert trips == sorted(trips), "a truck makes its most urgent load first"
+
+    def load(self, table, truck):
+        """Returns the kilograms of each order in each compartment."""
+        aboard = {}
+        assert len(table) == len(truck["compartments"])
+        for at, (label, first, name, kg, full, order, farm, traces) in enumerate(table):
+            compartment = truck["compartments"][at]
+            assert label == f"{at + 1} ({compartment['litres']} L)"
+            if name == "(empty)":
+                assert (first, kg, full, order, farm) == ("-", "0", "0%", "-", "-")
+            else:
+                feed = self.feeds[name]
+                assert (farm, name) == self.orders[order][:2]
+                assert 0 < int(kg) * 1000 <= compartment["litres"] * feed["kg_per_m3"]
+                assert full == f"{int(kg) * 100 // capacity(compartment, feed)}%"
+                assert first in ("-", "CLEAN OUT")
+                carry(compartment["carried"], first != "-", feed)
+                self.compartment_cleanouts += first != "-"
+                aboard.setdefault(order, {})[at] = int(kg)
+            check_traces(traces, compartment["carried"])
+        return aboard
+
+    def unload(self, table, truck, aboard):
+        assert sorted(row[3] for row in table) == sorted(aboard), "feed is left on the truck"
+        for at, (turn, first, farm, order, name, kg, agreed, sources) in enumerate(table):
+            least, most = self.orders[order][2:]
+            assert turn == str(at + 1)
+            assert (farm, name) == self.orders[order][:2] and agreed == f"{least}-{most}"
+            assert sources.split(", ") == [str(source + 1) for source in aboard[order]]
+            assert least <= int(kg) == sum(aboard[order].values()) <= most
+            assert first in ("-", "CLEAN PIPE" if at else "CLEAN PIPE AT MILL")
+            carry(truck["pipe_carried"], first != "-", self.feeds[name])
+            self.pipe_cleanouts += first != "-"
+            self.delivered.append(order)
+
+    def route(self, farms, km):
+        stops = [farm for farm, _ in itertools.groupby(farms)]
+        assert len(stops) == len(set(stops)), "a farm is visited twice"
+
+        # Distances are taken to the nearest metre.
+        places = [self.places[farm] for farm in stops]
+        for a, b in itertools.combinations(places, 2):
+            assert round(km_between(a, b), 3) <= self.cooperative["nearby_km"]
+        mill = self.cooperative["mill"]
+        legs = zip([mill] + places, places + [mill])
+        assert km == math.ceil(sum(round(km_between(a, b) * 1000) for a, b in legs) / 1000)
+
+    def waiting_list(self, table):
+        for order, farm, name, agreed, why in rows(table):
+            least, most = self.orders[order][2:]
+            assert (farm, name) == self.orders[order][:2] and agreed == f"{least}-{most}"
+            able = [
+                truck
+                for truck in self.trucks.values()
+                if least <= truck["max_kg"]
+                and least <= sum(capacity(each, self.feeds[name]) for each in truck["compartments"])
+            ]
+            assert why == (NO_ROOM if able else TOO_LARGE)
+            for truck in able:
+                assert len(self.trips[truck["name"]]) == truck["trips"], "a trip is spare"
+            self.waiting.append(order)
 
 
 def audit_day(seed, order_count, truck_count, most_compartments):
@@ -120,24 +217,37 @@ def audit_day(seed, order_count, truck_count, most_compartments):
     started = time.monotonic()
     output = plan(cooperative, orders)
     print(f"seed {seed}: planned {order_count} orders in {time.monotonic() - started:.1f} s")
+    audit = Audit(cooperative, orders)
+    audit.printout(output)
+    assert audit.delivered
+    return cooperative, orders, output
 
-    trucks = {truck["name"]: truck for truck in cooperative["trucks"]}
-    delivered, waiting = [], []
-    for section in output.split("== ")[1:]:
-        title, body = section.split("\n", 1)
-        if title == "Waiting":
-            waiting = [row[0] for row in rows(body)]
-        elif title != "Totals":
-            truck = trucks[title.split(",")[0]]
-            truck["trips"] -= 1
-            assert truck["trips"] >= 0
-            delivered += audit_ticket(body, truck, cooperative, orders)
-    assert delivered and sorted(delivered + waiting) == sorted(orders)
-    assert f"Orders: {len(delivered)} loaded, {len(waiting)} waiting" in output
+
+def misprints(output):
+    """Each way to get one number, or one instruction, wrong."""
+    for number in re.finditer(r"\d+", output):
+        yield number.start(), number.end(), str(int(number[0]) + 1)
+    for cleanout in re.finditer(r"CLEAN (OUT|PIPE AT MILL|PIPE)", output):
+        yield cleanout.start(), cleanout.end(), "-"
+    for reason in re.finditer(r"no room.*", output):
+        yield reason.start(), reason.end(), TOO_LARGE
+    for reason in re.finditer(r"too large.*", output):
+        yield reason.start(), reason.end(), NO_ROOM
+
+
+def check_the_audit(cooperative, orders, output):
+    for start, end, wrong in misprints(output):
+        try:
+            Audit(cooperative, orders).printout(output[:start] + wrong + output[end:])
+        except (AssertionError, KeyError):
+            continue
+        raise AssertionError(f"the audit accepts {wrong!r} after {output[:start][-80:]!r}")
 
 
 if __name__ == "__main__":
     for seed in range(40):
-        audit_day(seed, order_count=30, truck_count=3, most_compartments=7)
+        day = audit_day(seed, order_count=30, truck_count=3, most_compartments=7)
+        if seed < 3:
+            check_the_audit(*day)
     audit_day(100, order_count=500, truck_count=30, most_compartments=10)
     audit_day(101, order_count=60, truck_count=2, most_compartments=30)

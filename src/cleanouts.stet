@@ -51,9 +51,22 @@ pub spec fn remembers(plan: PipePlan, carried: [Text], feeds: [Feed]) -> Bool {
     }
 }
 
-// Cleans the pipe as late as the rules allow, which takes the fewest cleanouts. `cleans_at_mill`
-// adds one before the first feed, even if that feed doesn't need it.
-pub fn plan_pipe(carried: [Text], feeds: [Feed], cleans_at_mill: Bool) -> PipePlan {
+pub fn PipePlan.cleanouts(self) -> Int { @cleaned_before.count(is_cleaned => is_cleaned) }
+
+// Takes the fewest cleanouts, and does one of them at the mill if it can.
+pub fn plan_pipe(carried: [Text], feeds: [Feed]) -> PipePlan {
+  claim result.cleaned_before.size == feeds.size
+  claim keeps_apart(result.cleaned_before, carried, feeds)
+  claim remembers(result, carried, feeds)
+
+  when_needed = clean_late(carried, feeds, cleans_at_mill: false)
+  from_mill = clean_late(carried, feeds, cleans_at_mill: true)
+  if from_mill.cleanouts() <= when_needed.cleanouts() { from_mill } else { when_needed }
+}
+
+// Cleans the pipe as late as the rules allow. `cleans_at_mill` adds a cleanout before the first
+// feed, even if that feed doesn't need it.
+fn clean_late(carried: [Text], feeds: [Feed], cleans_at_mill: Bool) -> PipePlan {
   claim result.cleaned_before.size == feeds.size
   claim keeps_apart(result.cleaned_before, carried, feeds)
   claim remembers(result, carried, feeds)

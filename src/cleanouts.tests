@@ -1,7 +1,7 @@
 import ./samples { Kind }
 
-fn pipe(carried: List<Text>, kinds: List<Kind>, cleans_at_mill: Bool = false) -> PipePlan {
-  plan_pipe(carried, kinds.map(kind => kind.feed()), cleans_at_mill)
+fn pipe(carried: List<Text>, kinds: List<Kind>) -> PipePlan {
+  plan_pipe(carried, kinds.map(kind => kind.feed()))
 }
 
 test "a rule only goes one way" {
@@ -10,20 +10,25 @@ test "a rule only goes one way" {
 }
 
 test "another feed in between isn't a cleanout" {
-  expect pipe(["medicated"], [:pig, :dairy, :dairy])
-    == PipePlan { cleaned_before: [false, true, false], traces_left: ["dairy"] }
+  expect pipe([], [:medicated, :pig, :dairy, :dairy])
+    == PipePlan { cleaned_before: [false, false, true, false], traces_left: ["dairy"] }
 }
 
 test "a cleanout at the mill can save one on the road" {
-  expect pipe(["medicated"], [:pig, :dairy], cleans_at_mill: true)
+  expect pipe(["medicated"], [:pig, :dairy])
     == PipePlan { cleaned_before: [true, false], traces_left: ["pig", "dairy"] }
 }
 
+test "the pipe isn't cleaned at the mill if that saves nothing" {
+  expect pipe(["medicated"], [:pig]).cleaned_before == [false]
+  expect pipe(["medicated"], [:medicated, :dairy]).cleaned_before == [false, true]
+}
+
 test "a pipe that isn't used keeps its traces" {
-  expect pipe(["medicated"], [], cleans_at_mill: true).traces_left == ["medicated"]
+  expect pipe(["medicated"], []).traces_left == ["medicated"]
 }
 
 test "a feed can be forbidden to follow itself" {
   batch = Feed { name: "prescription", kg_per_m3: 500, never_after: ["prescription"] }
-  expect plan_pipe([], [batch, batch], false).cleaned_before == [false, true]
+  expect plan_pipe([], [batch, batch]).cleaned_before == [false, true]
 }

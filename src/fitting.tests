@@ -26,11 +26,11 @@ test "an order is trimmed to save a cleanout, but not below its minimum" {
 test "a truck with too many compartments to try every way is still filled" {
   truck = truck_of(50_000, List.filled_by(30, at => 1000 + 37 * at))
   orders = List.filled_by(10, at => order_of(:pig, 1000 + 150 * at, 3000))
-  expect fit(truck, orders) is some(owners) and Load.of(truck, orders, owners, false) is not none
+  expect fit(truck, orders) is some(owners) and Load.of(truck, orders, owners) is not none
 }
 
 fn cost_of(truck: Truck, orders: [Order], owners: [Int?]) -> (Int, Int, Int)? {
-  built = try Load.of(truck, orders, owners, false)
+  built = try Load.of(truck, orders, owners)
   cleaned = List.filled_by(owners.size, at => built.cleans_compartment(at)).count(yes => yes)
   (cleaned, -built.deliveries.sum(each => each.kg()), owners.count(owner => owner is not none))
 }

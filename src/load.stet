@@ -58,7 +58,7 @@ spec fn is_in(delivery: Delivery, at: Int) -> Bool {
 
 // Loads as much of each order as fits. `orders` is in unloading order, and `owners` gives each
 // compartment to a position in it. Returns none if that can't carry every order's minimum.
-pub fn Load.of(truck: Truck, orders: [Order], owners: [Int?], cleans_pipe_at_mill: Bool) -> Load? {
+pub fn Load.of(truck: Truck, orders: [Order], owners: [Int?]) -> Load? {
   require owners.size == truck.compartments.size
   claim if result is some(load) { load.truck == truck and load.deliveries.size == orders.size }
   claim if result is some(load) {
@@ -67,11 +67,7 @@ pub fn Load.of(truck: Truck, orders: [Order], owners: [Int?], cleans_pipe_at_mil
 
   deliveries = try stow(truck, orders, owners)
   feeds = deliveries.map(each => each.order.feed)
-  Load {
-    truck,
-    deliveries,
-    pipe: cleanouts.plan_pipe(truck.pipe_carried, feeds, cleans_pipe_at_mill),
-  }
+  Load { truck, deliveries, pipe: cleanouts.plan_pipe(truck.pipe_carried, feeds) }
 }
 
 fn stow(truck: Truck, orders: [Order], owners: [Int?]) -> List<Delivery>? {

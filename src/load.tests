@@ -1,7 +1,7 @@
 import ./samples { order_of, truck_of }
 
 fn load_of(truck: Truck, orders: List<Order>, owners: List<Int?>) -> Load {
-  Load.of(truck, orders, owners, false) else panic("the test's load should fit")
+  Load.of(truck, orders, owners) else panic("the test's load should fit")
 }
 
 test "an order is topped up to its maximum or to the volume, whichever is less" {
@@ -23,10 +23,10 @@ test "the weight limit trims orders in proportion to their margins" {
 
 test "a minimum has to fit to the kilogram" {
   orders = [order_of(:pig, 1000, 1200)]
-  expect Load.of(truck_of(1000, [2000]), orders, [0], false) is not none
-  expect Load.of(truck_of(999, [2000]), orders, [0], false) is none
-  expect Load.of(truck_of(1000, [1999]), orders, [0], false) is none
-  expect Load.of(truck_of(1000, [2000]), orders, [none], false) is none
+  expect Load.of(truck_of(1000, [2000]), orders, [0]) is not none
+  expect Load.of(truck_of(999, [2000]), orders, [0]) is none
+  expect Load.of(truck_of(1000, [1999]), orders, [0]) is none
+  expect Load.of(truck_of(1000, [2000]), orders, [none]) is none
 }
 
 test "a compartment is cleaned only for a forbidden feed, and otherwise keeps its traces" {

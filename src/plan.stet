@@ -55,9 +55,8 @@ fn load_trip(mill: Location, truck: Truck, orders: [Order], known_fit: [Int?]) -
   owners = fitting.best_fit(truck, orders, known_fit)
 
   // A load numbers its orders by when they're unloaded.
-  owners_in_turn = owners.map(owner => route.sequence.find(try owner))
-  Load.of(truck, route.sequence.map(at => orders[at]), owners_in_turn, route.cleans_pipe_at_mill)
-    else panic("a group fits its truck")
+  owners_in_turn = owners.map(owner => route.find(try owner))
+  Load.of(truck, route.map(at => orders[at]), owners_in_turn) else panic("a group fits its truck")
 }
 
 fn left_waiting(trucks: [Truck], groups: [Group], orders: [Order]) -> List<Waiting> {

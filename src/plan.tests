@@ -9,6 +9,14 @@ test "a third trip is cleaned of what the first one carried" {
   expect plan.rounds[0].map(trip => trip.pipe.cleaned_before[0]) == [false, false, true]
 }
 
+test "the pipe is cleaned at the mill on a route that's too long to search" {
+  truck = Truck { ..truck_of(9000, List.filled(13, 1000)), pipe_carried: ["medicated"] }
+  var orders = List.filled_by(12, at => order_of(:pig, 1 + at, 99, at % 4, at / 4))
+  orders.push(order_of(:dairy, 1, 99, 5, 5))
+  cleaned_before = make(day_with([truck]), orders).rounds[0][0].pipe.cleaned_before
+  expect cleaned_before == [true] + List.filled(12, false)
+}
+
 test "a waiting order says whether any truck could carry it" {
   orders: List<Order> = [
     order_of(:pig, 2000, 2000),

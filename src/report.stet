@@ -109,7 +109,7 @@ fn totals(plan: Plan) -> Text {
       loads += 1
       deliveries += trip.deliveries.size
       kg += loaded_kg(trip)
-      pipes += trip.pipe.cleaned_before.count(is_cleaned => is_cleaned)
+      pipes += trip.pipe.cleanouts()
       for at in 0..trip.truck.compartments.size {
         if trip.cleans_compartment(at) { compartments += 1 }
       }

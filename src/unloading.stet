@@ -7,18 +7,16 @@ import ./orders { Order }
 // eight orders.
 const max_steps = 250_000
 
-// `sequence` holds positions in the load's orders.
-pub data Route { sequence: List<Int>, cleans_pipe_at_mill: Bool }
-
 // Compared field by field, and less is better. A cleanout is easier at the mill than on the road.
 data Cost { cleanouts: Int = 0, cleanouts_on_road: Int = 0, metres: Int = 0 }
 Cost is Ordered
 
 // The start of a route, with what it leaves in the pipe.
-data Partial { route: Route, traces: List<Text>, cost: Cost }
+data Partial { route: List<Int>, traces: List<Text>, cost: Cost }
 
-// Finds the route with the fewest pipe cleanouts, and of those, the shortest round trip.
-pub fn best_route(mill: Location, pipe_carried: [Text], orders: [Order]) -> Route {
+// Finds the route with the fewest pipe cleanouts, and of those, the shortest round trip. A route
+// holds positions in `orders`.
+pub fn best_route(mill: Location, pipe_carried: [Text], orders: [Order]) -> List<Int> {
   var stack: List<Partial> = [start(pipe_carried, true), start(pipe_carried, false)]
   var best: Partial? = none
   for _ in 0..max_steps + orders.size {
@@ -28,7 +26,7 @@ pub fn best_route(mill: Location, pipe_carried: [Text], orders: [Order]) -> Rout
     home = partial.location(mill, orders).metres_to(mill)
     cost = Cost { ..partial.cost, metres: partial.cost.metres + home }
     if best is some(found) and cost >= found.cost { continue }
-    if partial.route.sequence.size == orders.size {
+    if partial.route.size == orders.size {
       best = Partial { ..partial, cost }
       continue
     }
@@ -54,23 +52,22 @@ pub fn round_trip_metres(mill: Location, orders: [Order]) -> Int {
 }
 
 fn start(pipe_carried: [Text], cleans_pipe_at_mill: Bool) -> Partial {
-  route = Route { sequence: [], cleans_pipe_at_mill }
   if cleans_pipe_at_mill {
-    return Partial { route, traces: [], cost: Cost { cleanouts: 1 } }
+    return Partial { route: [], traces: [], cost: Cost { cleanouts: 1 } }
   }
 
-  Partial { route, traces: copy pipe_carried, cost: Cost {} }
+  Partial { route: [], traces: copy pipe_carried, cost: Cost {} }
 }
 
 fn Partial.location(self, mill: Location, orders: [Order]) -> Location {
-  if @route.sequence.last() is some(last) { orders[last].farm.location } else { mill }
+  if @route.last() is some(last) { orders[last].farm.location } else { mill }
 }
 
 // The orders that may come next. The truck doesn't leave a farm until it has finished there.
 fn Partial.choices(self, orders: [Order]) -> List<Int> {
   var left = List<Int>.filled_by(orders.size, at => at)
-  left.retain(at => not @route.sequence.has(at))
-  last = @route.sequence.last() else return left
+  left.retain(at => not @route.has(at))
+  last = @route.last() else return left
   here = left.filter(at => orders[at].farm.name == orders[last].farm.name)
   if here.is_empty() { left } else { here }
 }
@@ -79,9 +76,9 @@ fn Partial.unload(take self, next: Int, mill: Location, orders: [Order]) -> Part
   order = orders[next]
   is_cleaned = cleanouts.is_needed(@traces, order.feed)
   if is_cleaned { @cost.cleanouts += 1 }
-  if is_cleaned and not @route.sequence.is_empty() { @cost.cleanouts_on_road += 1 }
+  if is_cleaned and not @route.is_empty() { @cost.cleanouts_on_road += 1 }
   @cost.metres += @location(mill, orders).metres_to(order.farm.location)
   @traces = cleanouts.traces_after(@traces, is_cleaned, order.feed)
-  @route.sequence.push(next)
+  @route.push(next)
   self
 }

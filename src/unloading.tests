@@ -2,8 +2,12 @@ import random
 import ./cooperative { Feed }
 import ./samples { Kind, order_of }
 
-fn route(carried: List<Text>, orders: List<Order>) -> Route {
+fn route(carried: List<Text>, orders: List<Order>) -> List<Int> {
   best_route(samples.mill, carried, orders)
+}
+
+fn cleaned_before(way: [Int], carried: [Text], orders: [Order]) -> List<Bool> {
+  cleanouts.plan_pipe(carried, way.map(at => orders[at].feed)).cleaned_before
 }
 
 test "medicated feed goes last, even if that's a detour" {
@@ -12,7 +16,7 @@ test "medicated feed goes last, even if that's a detour" {
     order_of(:medicated, 1, 1, 5, 5),
     order_of(:dairy, 1, 1, 0, 5),
   ]
-  expect route([], orders).sequence.last() == 1
+  expect route([], orders).last() == 1
 }
 
 test "the pipe is cleaned at the mill if that saves a cleanout on the road" {
@@ -21,27 +25,25 @@ test "the pipe is cleaned at the mill if that saves a cleanout on the road" {
     feed: Feed { name: "layer", kg_per_m3: 500, never_after: ["dairy"] },
   }
 
-  expect route(["medicated"], [order_of(:dairy, 1, 1), layer])
-    == Route { sequence: [1, 0], cleans_pipe_at_mill: true }
+  orders: List<Order> = [order_of(:dairy, 1, 1), layer]
+  found = route(["medicated"], orders)
+  expect found == [1, 0]
+  expect cleaned_before(found, ["medicated"], orders) == [true, false]
 }
 
 test "a load with too many orders to try every way is still routed" {
   orders = List.filled_by(25, at => order_of(Kind.all[at % 4], 1, 1, at * 7 % 11, at * 5 % 13))
-  expect route([], orders).sequence.sorted() == List<Int>.filled_by(25, at => at)
+  expect route([], orders).sorted() == List<Int>.filled_by(25, at => at)
 }
 
 // Returns none for a route that comes back to a farm.
-fn cost_of(way: Route, carried: [Text], orders: [Order]) -> (Int, Int, Int)? {
-  in_turn = way.sequence.map(at => orders[at])
+fn cost_of(way: [Int], carried: [Text], orders: [Order]) -> (Int, Int, Int)? {
+  in_turn = way.map(at => orders[at])
   var visits = in_turn.map(order => order.farm.name)
   visits.dedup()
   if Set.of(visits).size != visits.size { return none }
 
-  cleaned = cleanouts.plan_pipe(
-    carried,
-    in_turn.map(order => order.feed),
-    way.cleans_pipe_at_mill,
-  ).cleaned_before
+  cleaned = cleaned_before(way, carried, orders)
   (
     cleaned.count(yes => yes),
     cleaned[1..].count(yes => yes),
@@ -49,12 +51,10 @@ fn cost_of(way: Route, carried: [Text], orders: [Order]) -> (Int, Int, Int)? {
   )
 }
 
-fn all_routes(size: Int, sequence: List<Int>) -> List<Route> {
-  if sequence.size == size {
-    return [false, true].map(cleans_pipe_at_mill => Route { sequence, cleans_pipe_at_mill })
-  }
+fn all_routes(size: Int, sequence: List<Int>) -> List<List<Int>> {
+  if sequence.size == size { return [sequence] }
 
-  var routes = List<Route>()
+  var routes = List<List<Int>>()
   for next in 0..size {
     if not sequence.has(next) { routes.append(all_routes(size, sequence + [next])) }
   }
@@ -71,6 +71,6 @@ test "the search does as well as trying every route" {
   )
   least = all_routes(orders.size, []).filter_map(way => cost_of(way, carried, orders)).min()
   found = route(carried, orders)
-  expect found.sequence.sorted() == List<Int>.filled_by(orders.size, at => at)
+  expect found.sorted() == List<Int>.filled_by(orders.size, at => at)
   expect cost_of(found, carried, orders) == least
 }

@@ -16,8 +16,12 @@ import time
 NO_ROOM = "no room on today's trips"
 TOO_LARGE = "too large for any truck: split it"
 
+# Each order's minimum is at most one of these. Small orders make long routes.
+MIXED_ORDERS = (2_000, 6_000, 6_000, 26_000)
+SMALL_ORDERS = (1_000, 2_000)
 
-def generate(rng, order_count, truck_count, most_compartments):
+
+def generate(rng, order_count, truck_count, most_compartments, sizes=MIXED_ORDERS):
     names = [f"feed {n}" for n in range(12)]
 
     def place():
@@ -28,13 +32,13 @@ def generate(rng, order_count, truck_count, most_compartments):
 
     def truck(number):
         count = rng.randint(most_compartments // 2, most_compartments)
-        sizes = [rng.randint(20_000, 60_000) // count for _ in range(count)]
+        volumes = [rng.randint(20_000, 60_000) // count for _ in range(count)]
         return {
             "name": f"truck {number}",
             "max_kg": rng.randint(9_000, 28_000),
             "trips": rng.randint(1, 4),
             "pipe_carried": traces(),
-            "compartments": [{"litres": litres, "carried": traces()} for litres in sizes],
+            "compartments": [{"litres": litres, "carried": traces()} for litres in volumes],
         }
 
     cooperative = {
@@ -49,7 +53,7 @@ def generate(rng, order_count, truck_count, most_compartments):
     }
     orders = {}
     for number in range(order_count):
-        least = rng.randint(300, rng.choice([2_000, 6_000, 6_000, 26_000]))
+        least = rng.randint(300, rng.choice(sizes))
         farm = rng.choice(cooperative["farms"])["name"]
         orders[str(number)] = (farm, rng.choice(names), least, least + rng.randint(0, least // 3))
     return cooperative, orders
@@ -92,6 +96,21 @@ def carry(traces, is_cleaned, feed):
         traces.clear()
     assert not clashes(traces, feed), f"{feed} follows {traces}"
     traces.append(feed["name"])
+
+
+def pipe_cost(carried, feeds):
+    """The fewest cleanouts for these feeds in turn, and then the fewest on the road."""
+    ways = {frozenset(carried): (0, 0)}
+    for at, feed in enumerate(feeds):
+        total, on_road = min(ways.values())
+        options = [({feed["name"]}, (total + 1, on_road + (at > 0)))]
+        for traces, cost in ways.items():
+            if not clashes(traces, feed):
+                options.append((traces | {feed["name"]}, cost))
+        ways = {}
+        for traces, cost in sorted(options, key=lambda option: option[1]):
+            ways.setdefault(frozenset(traces), cost)
+    return min(ways.values())
 
 
 def check_traces(printed, traces):
@@ -173,6 +192,9 @@ class Audit:
 
     def unload(self, table, truck, aboard):
         assert sorted(row[3] for row in table) == sorted(aboard), "feed is left on the truck"
+        cleaned = [row[1] != "-" for row in table]
+        fewest = pipe_cost(truck["pipe_carried"], [self.feeds[row[4]] for row in table])
+        assert (sum(cleaned), sum(cleaned[1:])) == fewest, "the pipe is cleaned needlessly"
         for at, (turn, first, farm, order, name, kg, agreed, sources) in enumerate(table):
             least, most = self.orders[order][2:]
             assert turn == str(at + 1)
@@ -212,11 +234,11 @@ class Audit:
             self.waiting.append(order)
 
 
-def audit_day(seed, order_count, truck_count, most_compartments):
-    cooperative, orders = generate(random.Random(seed), order_count, truck_count, most_compartments)
+def audit_day(seed, **shape):
+    cooperative, orders = generate(random.Random(seed), **shape)
     started = time.monotonic()
     output = plan(cooperative, orders)
-    print(f"seed {seed}: planned {order_count} orders in {time.monotonic() - started:.1f} s")
+    print(f"seed {seed}: planned {len(orders)} orders in {time.monotonic() - started:.1f} s")
     audit = Audit(cooperative, orders)
     audit.printout(output)
     assert audit.delivered
@@ -251,3 +273,5 @@ if __name__ == "__main__":
             check_the_audit(*day)
     audit_day(100, order_count=500, truck_count=30, most_compartments=10)
     audit_day(101, order_count=60, truck_count=2, most_compartments=30)
+    for seed in range(6, 10):
+        audit_day(seed, order_count=80, truck_count=2, most_compartments=20, sizes=SMALL_ORDERS)

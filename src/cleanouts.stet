@@ -41,23 +41,49 @@ pub spec fn keeps_apart(cleaned_before: [Bool], carried: [Text], feeds: [Feed]) 
   }
 }
 
-// Only a cleanout makes the pipe forget a feed.
-pub spec fn remembers(plan: PipePlan, carried: [Text], feeds: [Feed]) -> Bool {
-  (every name in carried {
-    plan.traces_left.has(name) or is_cleaned_in(plan.cleaned_before, 0, feeds.size)
-  })
-    and every at in 0..feeds.size {
-      plan.traces_left.has(feeds[at].name) or is_cleaned_in(plan.cleaned_before, at + 1, feeds.size)
-    }
+// Whether the first `done` feeds leave a trace of this one in the pipe.
+pub spec fn is_left(
+  name: Text,
+  done: Int,
+  cleaned_before: [Bool],
+  carried: [Text],
+  feeds: [Feed],
+) -> Bool {
+  (carried.has(name) and not is_cleaned_in(cleaned_before, 0, done)) or any at in 0..feeds.size {
+    at < done and feeds[at].name == name and not is_cleaned_in(cleaned_before, at + 1, done)
+  }
 }
 
-pub fn PipePlan.cleanouts(self) -> Int { @cleaned_before.count(is_cleaned => is_cleaned) }
+// The pipe has traces of just the feeds since its last cleanout.
+pub spec fn remembers(plan: PipePlan, carried: [Text], feeds: [Feed]) -> Bool {
+  every name: Text {
+    plan.traces_left.has(name) == is_left(name, feeds.size, plan.cleaned_before, carried, feeds)
+  }
+}
+
+// No safe plan for these feeds has fewer cleanouts, or as many and fewer of them on the road.
+pub spec fn is_least_cleaning(cleaned_before: [Bool], carried: [Text], feeds: [Feed]) -> Bool {
+  every other: List<Bool> {
+    if other.size == feeds.size and keeps_apart(other, carried, feeds) {
+      cleaned_before.count_of(true) < other.count_of(true)
+        or (cleaned_before.count_of(true) == other.count_of(true)
+          and (is_cleaned_in(cleaned_before, 0, 1) or not is_cleaned_in(other, 0, 1)))
+    }
+  }
+}
+
+pub fn PipePlan.cleanouts(self) -> Int {
+  claim result == @cleaned_before.count_of(true)
+
+  @cleaned_before.count(is_cleaned => is_cleaned)
+}
 
 // Takes the fewest cleanouts, and does one of them at the mill if it can.
 pub fn plan_pipe(carried: [Text], feeds: [Feed]) -> PipePlan {
   claim result.cleaned_before.size == feeds.size
   claim keeps_apart(result.cleaned_before, carried, feeds)
   claim remembers(result, carried, feeds)
+  claim is_least_cleaning(result.cleaned_before, carried, feeds)
 
   when_needed = clean_late(carried, feeds, cleans_at_mill: false)
   from_mill = clean_late(carried, feeds, cleans_at_mill: true)
@@ -70,24 +96,72 @@ fn clean_late(carried: [Text], feeds: [Feed], cleans_at_mill: Bool) -> PipePlan 
   claim result.cleaned_before.size == feeds.size
   claim keeps_apart(result.cleaned_before, carried, feeds)
   claim remembers(result, carried, feeds)
+  claim if cleans_at_mill and feeds.size > 0 { result.cleaned_before[0] }
+  claim every other: List<Bool> {
+    if is_rival(other, carried, feeds, cleans_at_mill) {
+      result.cleaned_before.count_of(true) <= other.count_of(true)
+    }
+  }
 
   var cleaned_before = List<Bool>(), traces = copy carried
   spec var latest = -1  // Where the latest cleanout is, if there's been one.
   for at, feed in feeds {
+    invariant cleaned_before.size == at and -1 <= latest < at
     invariant if latest >= 0 { cleaned_before[latest] }
-    invariant if latest < 0 {
-      every name in carried { traces.has(name) }
+    invariant every since in 0..at {
+      if since > latest { not cleaned_before[since] }
     }
 
-    invariant every since in 0..at {
-      if since >= latest { traces.has(feeds[since].name) }
+    invariant if cleans_at_mill and at > 0 { cleaned_before[0] }
+    invariant every name: Text {
+      traces.has(name)
+        == ((latest < 0 and carried.has(name))
+          or any since in 0..at { since >= latest and feeds[since].name == name })
+    }
+
+    invariant keeps_apart(cleaned_before, carried, feeds[..at])
+
+    // A safe plan has had as many cleanouts by the time of the latest one here.
+    invariant every other: List<Bool> {
+      if is_rival(other, carried, feeds, cleans_at_mill) {
+        cleaned_before.count_of(true) <= other[..latest + 1].count_of(true)
+      }
     }
 
     is_cleaned = (at == 0 and cleans_at_mill) or is_needed(traces, feed)
+    prove every other: List<Bool> {
+      if is_cleaned and is_rival(other, carried, feeds, cleans_at_mill) {
+        other[..latest + 1].count_of(true) < other[..at + 1].count_of(true)
+      }
+    } by {
+      prove is_cleaned_in(other, latest + 1, at + 1)
+      counts_cleanout(other, latest + 1, at + 1)
+    }
+
+    prove every name in carried {
+      if latest < 0 { traces.has(name) }
+    }
+
+    prove every since in 0..at {
+      if since >= latest { traces.has(feeds[since].name) }
+    }
+
     spec latest = if is_cleaned { at } else { latest }
     cleaned_before.push(is_cleaned)
     traces = traces_after(traces, is_cleaned, feed)
   }
 
   PipePlan { cleaned_before, traces_left: traces }
+}
+
+// A safe plan that also cleans at the mill, if that's asked for.
+spec fn is_rival(other: [Bool], carried: [Text], feeds: [Feed], cleans_at_mill: Bool) -> Bool {
+  other.size == feeds.size
+    and keeps_apart(other, carried, feeds)
+    and (not cleans_at_mill or is_cleaned_in(other, 0, 1))
+}
+
+proof fn counts_cleanout(cleaned_before: [Bool], from: Int, to: Int) {
+  require 0 <= from <= to <= cleaned_before.size and is_cleaned_in(cleaned_before, from, to)
+  claim cleaned_before[..from].count_of(true) < cleaned_before[..to].count_of(true)
 }

@@ -22,6 +22,13 @@ pub type Load {
   claim cleanouts.keeps_apart(@pipe.cleaned_before, @truck.pipe_carried, feeds_of(@deliveries))
   claim cleanouts.remembers(@pipe, @truck.pipe_carried, feeds_of(@deliveries))
 
+  // The pipe is cleaned no more than this unloading order needs.
+  claim cleanouts.is_least_cleaning(
+    @pipe.cleaned_before,
+    @truck.pipe_carried,
+    feeds_of(@deliveries),
+  )
+
 spec fn feeds_of(deliveries: [Delivery]) -> [Feed] { deliveries.map(each => each.order.feed) }
 
 spec fn is_stowed(truck: Truck, deliveries: [Delivery]) -> Bool {
@@ -154,6 +161,9 @@ pub fn Load.cleans_compartment(self, at: Size) -> Bool {
     }
   }
 
+  // Nothing else is a reason to clean it.
+  claim result == @has_clash(at)
+
   @delivery_in(at) is some(delivery)
     and cleanouts.is_needed(@truck.compartments[at].carried, delivery.order.feed)
 }
@@ -166,7 +176,7 @@ pub fn Load.truck_after(self) -> Truck {
   Truck { ..@truck, pipe_carried: @pipe.traces_left, compartments }
 }
 
-// It's the same truck, and it has forgotten no feed except by a cleanout.
+// It's the same truck, and it has traces of just the feeds since each cleanout.
 pub spec fn Load.leaves(self, truck: Truck) -> Bool {
   truck.name == @truck.name
     and truck.max_kg == @truck.max_kg
@@ -175,17 +185,21 @@ pub spec fn Load.leaves(self, truck: Truck) -> Bool {
     and every at in 0..truck.compartments.size { @leaves_compartment(at, truck.compartments[at]) }
 }
 
-spec fn Load.leaves_compartment(self, at: Int, compartment: Compartment) -> Bool {
+// Whether a compartment gets a feed that may not follow one of its traces.
+spec fn Load.has_clash(self, at: Int) -> Bool {
   before = @truck.compartments.get(at) else return false
-  is_cleaned = any delivery in @deliveries {
+  any delivery in @deliveries {
     is_in(delivery, at) and any name in before.carried { delivery.order.feed.never_after.has(name) }
   }
+}
 
-  compartment.litres == before.litres
-    and (is_cleaned or every name in before.carried { compartment.carried.has(name) })
-    and every delivery in @deliveries {
-      if is_in(delivery, at) { compartment.carried.has(delivery.order.feed.name) }
-    }
+spec fn Load.leaves_compartment(self, at: Int, compartment: Compartment) -> Bool {
+  before = @truck.compartments.get(at) else return false
+  compartment.litres == before.litres and every name: Text {
+    compartment.carried.has(name)
+      == ((before.carried.has(name) and not @has_clash(at))
+        or any delivery in @deliveries { is_in(delivery, at) and delivery.order.feed.name == name })
+  }
 }
 
 fn Load.compartment_after(self, at: Size) -> Compartment {

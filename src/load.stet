@@ -3,7 +3,7 @@
 import ./cleanouts { PipePlan }
 import ./cooperative { Compartment, Feed, Truck }
 import ./orders { Order }
-import ./quantities { capacity_kg, share }
+import ./quantities { capacity_kg, is_fit, room_for, room_in, share }
 
 // `kg_in` has an entry for each of the truck's compartments, which is 0 if it holds none of this.
 pub data Delivery { order: Order, kg_in: List<Size> }
@@ -16,6 +16,7 @@ pub type Load {
   pub readonly pipe: PipePlan,
 }
   claim is_stowed(@truck, @deliveries)
+  claim is_topped_up(@truck, @deliveries)
 
   // A forbidden sequence never shares the pipe without a cleanout between.
   claim @pipe.cleaned_before.size == @deliveries.size
@@ -49,6 +50,16 @@ spec fn is_within_range(delivery: Delivery) -> Bool {
   delivery.order.min_kg <= delivery.kg_in.sum() <= delivery.order.max_kg
 }
 
+// An order gets less than its maximum only if its compartments are full, or the truck is at its
+// weight limit.
+spec fn is_topped_up(truck: Truck, deliveries: [Delivery]) -> Bool {
+  deliveries.sum(delivery => delivery.kg_in.sum()) == truck.max_kg or every delivery in deliveries {
+    delivery.kg_in.sum() == delivery.order.max_kg or every at in 0..delivery.kg_in.size {
+      delivery.kg_in[at] == 0 or delivery.kg_in[at] == room_in(truck, at, delivery.order.feed)
+    }
+  }
+}
+
 spec fn shares_no_compartment(deliveries: [Delivery]) -> Bool {
   every second in 0..deliveries.size {
     every first in 0..second {
@@ -67,6 +78,7 @@ spec fn is_in(delivery: Delivery, at: Int) -> Bool {
 // compartment to a position in it. Returns none if that can't carry every order's minimum.
 pub fn Load.of(truck: Truck, orders: [Order], owners: [Int?]) -> Load? {
   require owners.size == truck.compartments.size
+  claim (result is not none) == is_fit(truck, orders, owners)
   claim if result is some(load) { load.truck == truck and load.deliveries.size == orders.size }
   claim if result is some(load) {
     every at in 0..orders.size { identical(load.deliveries[at].order, orders[at]) }
@@ -79,6 +91,8 @@ pub fn Load.of(truck: Truck, orders: [Order], owners: [Int?]) -> Load? {
 
 fn stow(truck: Truck, orders: [Order], owners: [Int?]) -> List<Delivery>? {
   require owners.size == truck.compartments.size
+  claim (result is not none) == is_fit(truck, orders, owners)
+  claim if result is some(stowed) { is_topped_up(truck, stowed) }
   claim if result is some(stowed) { is_stowed(truck, stowed) and stowed.size == orders.size }
   claim if result is some(stowed) {
     every at in 0..orders.size { identical(stowed[at].order, orders[at]) }
@@ -97,7 +111,11 @@ fn stow(truck: Truck, orders: [Order], owners: [Int?]) -> List<Delivery>? {
 // How many kilograms each compartment has room for, for one owner.
 fn rooms_of(owner: Int, feed: Feed, truck: Truck, owners: [Int?]) -> List<Size> {
   require owners.size == truck.compartments.size
-  claim result.size == owners.size
+  claim result.size == owners.size and result.sum() == room_for(owner, feed, truck, owners)
+  claim every at in 0..owners.size {
+    result[at] == if owners[at] == owner { room_in(truck, at, feed) } else { 0 }
+  }
+
   claim every at in 0..owners.size {
     result[at] * 1000 <= truck.compartments[at].litres * feed.kg_per_m3
       and (result[at] == 0 or owners[at] == owner)
@@ -122,6 +140,11 @@ fn weigh(orders: [Order], rooms: [Int], limit_kg: Size) -> List<Size>? {
     weights.size == orders.size and weights.sum() <= limit_kg and every at in 0..orders.size {
       orders[at].min_kg <= weights[at] <= min(orders[at].max_kg, rooms[at])
     }
+  }
+
+  claim if result is some(weights) {
+    weights.sum() == limit_kg
+      or every at in 0..orders.size { weights[at] == min(orders[at].max_kg, rooms[at]) }
   }
 
   spare_kg = try Size.of(limit_kg - orders.sum(order => order.min_kg))

@@ -1,7 +1,31 @@
 // How many kilograms go to each order and into each compartment.
-import ./cooperative { Compartment, Feed }
+import ./cooperative { Compartment, Feed, Truck }
+import ./orders { Order }
 
-// The most of a feed that a compartment holds, in whole kilograms.
+// The most of a feed that a truck's compartment holds, in whole kilograms.
+pub spec fn room_in(truck: Truck, at: Int, feed: Feed) -> Int {
+  claim result >= 0
+
+  compartment = truck.compartments.get(at) else return 0
+  compartment.litres * feed.kg_per_m3 / 1000
+}
+
+// The room in all the compartments that `owners` gives to one order.
+pub spec fn room_for(owner: Int, feed: Feed, truck: Truck, owners: [Int?]) -> Int {
+  range_list(0, owners.size)
+    .sum(at => if owners[at] == owner { room_in(truck, at, feed) } else { 0 })
+}
+
+// Whether the truck can carry every order's minimum, if `owners` gives each compartment to a
+// position in `orders`.
+pub spec fn is_fit(truck: Truck, orders: [Order], owners: [Int?]) -> Bool {
+  owners.size == truck.compartments.size
+    and orders.sum(order => order.min_kg) <= truck.max_kg
+    and every at in 0..orders.size {
+      orders[at].min_kg <= room_for(at, orders[at].feed, truck, owners)
+    }
+}
+
 pub fn capacity_kg(compartment: Compartment, feed: Feed) -> Size {
   claim result * 1000 <= compartment.litres * feed.kg_per_m3 < (result + 1) * 1000
 
@@ -13,6 +37,7 @@ pub fn share(kg: Size, rooms: [Size]) -> List<Size> {
   claim result.size == rooms.size
   claim result.sum() == min(kg, rooms.sum())
   claim every at in 0..rooms.size { result[at] <= rooms[at] }
+  claim if kg >= rooms.sum() { result == rooms }
 
   var shares = List<Size>(), room_left: Int = rooms.sum(), kg_left: Int = min(kg, room_left)
   for at, room in rooms {

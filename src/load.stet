@@ -70,7 +70,7 @@ spec fn shares_no_compartment(deliveries: [Delivery]) -> Bool {
   }
 }
 
-spec fn is_in(delivery: Delivery, at: Int) -> Bool {
+pub spec fn is_in(delivery: Delivery, at: Int) -> Bool {
   0 <= at < delivery.kg_in.size and delivery.kg_in[at] > 0
 }
 
@@ -161,6 +161,9 @@ fn weigh(orders: [Order], rooms: [Int], limit_kg: Size) -> List<Size>? {
   weights
 }
 
+pub fn Load.orders(self) -> List<Order> { @deliveries.map(delivery => delivery.order) }
+pub fn Load.kg(self) -> Int { @deliveries.sum(delivery => delivery.kg()) }
+
 // The delivery that a compartment holds, or none if it stays empty.
 pub fn Load.delivery_in(self, at: Size) -> read Delivery? {
   require at < @truck.compartments.size
@@ -209,7 +212,7 @@ pub spec fn Load.leaves(self, truck: Truck) -> Bool {
 }
 
 // Whether a compartment gets a feed that may not follow one of its traces.
-spec fn Load.has_clash(self, at: Int) -> Bool {
+pub spec fn Load.has_clash(self, at: Int) -> Bool {
   before = @truck.compartments.get(at) else return false
   any delivery in @deliveries {
     is_in(delivery, at) and any name in before.carried { delivery.order.feed.never_after.has(name) }

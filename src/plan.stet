@@ -5,6 +5,7 @@ import ./grouping { Group }
 import ./load { Load }
 import ./location { Location }
 import ./orders { Order }
+import ./touch_up
 import ./unloading
 
 pub type Reason = too_large | no_room
@@ -34,6 +35,11 @@ pub fn make(day: Cooperative, orders: [Order]) -> Plan {
 spec fn is_round_of(truck: Truck, loads: [Load]) -> Bool {
   (loads.size == 0 or loads[0].truck == truck)
     and every at in 1..loads.size { loads[at - 1].leaves(loads[at].truck) }
+    and every load in loads { is_thrifty(load) }
+}
+
+spec fn is_thrifty(load: Load) -> Bool {
+  touch_up.cleans_only_for_minimums(load) and touch_up.carries_all_that_fits(load)
 }
 
 fn load_round(mill: Location, truck: Truck, groups: [Group], orders: [Order]) -> List<Load> {
@@ -49,14 +55,16 @@ fn load_round(mill: Location, truck: Truck, groups: [Group], orders: [Order]) ->
 }
 
 fn load_trip(mill: Location, truck: Truck, orders: [Order], known_fit: [Int?]) -> Load {
-  claim result.truck == truck
+  claim result.truck == truck and is_thrifty(result)
 
   route = unloading.best_route(mill, truck.pipe_carried, orders)
   owners = fitting.best_fit(truck, orders, known_fit)
 
   // A load numbers its orders by when they're unloaded.
   owners_in_turn = owners.map(owner => route.find(try owner))
-  Load.of(truck, route.map(at => orders[at]), owners_in_turn) else panic("a group fits its truck")
+  load =
+    Load.of(truck, route.map(at => orders[at]), owners_in_turn) else panic("a group fits its truck")
+  touch_up.improve(load)
 }
 
 fn left_waiting(trucks: [Truck], groups: [Group], orders: [Order]) -> List<Waiting> {

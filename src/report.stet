@@ -19,8 +19,8 @@ pub fn write(plan: Plan, mill: Location) -> Text {
 }
 
 fn ticket(trip: Load, number: Int, mill: Location) -> Text {
-  metres = unloading.round_trip_metres(mill, trip.deliveries.map(delivery => delivery.order))
-  weight = "{loaded_kg(trip)} of {trip.truck.max_kg} kg"
+  metres = unloading.round_trip_metres(mill, trip.orders())
+  weight = "{trip.kg()} of {trip.truck.max_kg} kg"
   title = "== {trip.truck.name}, trip {number}: {weight}, about {metres.ceil_div(1000)} km\n"
   "{title}{loading_table(trip)}\n{unloading_table(trip)}"
     + "Pipe's traces afterward: {traces(trip.pipe.traces_left)}\n"
@@ -108,7 +108,7 @@ fn totals(plan: Plan) -> Text {
     for trip in round {
       loads += 1
       deliveries += trip.deliveries.size
-      kg += loaded_kg(trip)
+      kg += trip.kg()
       pipes += trip.pipe.cleanouts()
       for at in 0..trip.truck.compartments.size {
         if trip.cleans_compartment(at) { compartments += 1 }
@@ -122,7 +122,6 @@ fn totals(plan: Plan) -> Text {
     + "Cleanouts: {compartments} of compartments, {pipes} of pipes\n"
 }
 
-fn loaded_kg(trip: Load) -> Int { trip.deliveries.sum(delivery => delivery.kg()) }
 fn agreed_range(order: Order) -> Text { "{order.min_kg}-{order.max_kg}" }
 
 fn traces(names: [Text]) -> Text {

@@ -156,10 +156,12 @@ class Audit:
         tables, traces = body.split("\nPipe's traces afterward: ")
         loading, unloading = tables.split("\n\n")
 
+        compartments = copy.deepcopy(truck["compartments"])
         aboard = self.load(rows(loading), truck)
         assert kg == sum(sum(parts.values()) for parts in aboard.values())
         assert kg <= limit == truck["max_kg"]
         self.kg += kg
+        self.quantities(aboard, compartments, is_at_limit=kg == limit)
 
         self.route([row[2] for row in rows(unloading)], km)
         self.unload(rows(unloading), truck, aboard)
@@ -183,12 +185,29 @@ class Audit:
                 assert (farm, name) == self.orders[order][:2]
                 assert 0 < int(kg) * 1000 <= compartment["litres"] * feed["kg_per_m3"]
                 assert full == f"{int(kg) * 100 // capacity(compartment, feed)}%"
-                assert first in ("-", "CLEAN OUT")
+                assert first == ("CLEAN OUT" if clashes(compartment["carried"], feed) else "-")
                 carry(compartment["carried"], first != "-", feed)
                 self.compartment_cleanouts += first != "-"
                 aboard.setdefault(order, {})[at] = int(kg)
             check_traces(traces, compartment["carried"])
         return aboard
+
+    def quantities(self, aboard, compartments, is_at_limit):
+        """Each order gets as much as fits, but no cleanout for more than its minimum."""
+        empty = set(range(len(compartments))).difference(*aboard.values())
+        for order, parts in aboard.items():
+            _, name, least, most = self.orders[order]
+            feed = self.feeds[name]
+            rooms = [capacity(each, feed) for each in compartments]
+            dirty = {at for at, each in enumerate(compartments) if clashes(each["carried"], feed)}
+            room = sum(rooms[at] for at in parts.keys() | (empty - dirty))
+            assert is_at_limit or sum(parts.values()) == min(most, room), "more would fit"
+            for at in parts.keys() & dirty:
+                assert room - rooms[at] < least, "a compartment is cleaned needlessly"
+
+            # Rounding can pass a kilogram on from each compartment to the later ones.
+            level = sum(parts.values()) / sum(rooms[at] for at in parts)
+            assert all(abs(kg - level * rooms[at]) < len(parts) for at, kg in parts.items())
 
     def unload(self, table, truck, aboard):
         assert sorted(row[3] for row in table) == sorted(aboard), "feed is left on the truck"
@@ -273,5 +292,8 @@ if __name__ == "__main__":
             check_the_audit(*day)
     audit_day(100, order_count=500, truck_count=30, most_compartments=10)
     audit_day(101, order_count=60, truck_count=2, most_compartments=30)
+
+    # The searches run out of steps on these days.
+    audit_day(18, order_count=100, truck_count=4, most_compartments=30)
     for seed in range(6, 10):
         audit_day(seed, order_count=80, truck_count=2, most_compartments=20, sizes=SMALL_ORDERS)

@@ -1,9 +1,9 @@
 // Searches for which order gets each compartment, by branch and bound. An answer has an owner for
 // each compartment: a position in `orders`, or none if it stays empty.
 import ./cleanouts
-import ./cooperative { Truck }
+import ./cooperative { Feed, Truck }
 import ./orders { Order }
-import ./quantities { capacity_kg }
+import ./quantities { can_carry, capacity_kg, is_fit, room_for, room_in }
 
 // The number of ways is exponential, so a search settles for what it has after this many steps.
 // Looking for any fit gets fewer, since the planner does that for many loads that it never makes.
@@ -12,11 +12,19 @@ const steps_for_best_fit = 200_000
 
 // Finds a way to carry every order's minimum, whatever cleanouts it takes.
 pub fn any_fit(truck: Truck, orders: [Order]) -> List<Int?>? {
+  claim if result is some(owners) { is_fit(truck, orders, owners) }
+
+  // The limit on steps never turns away an order that's alone.
+  claim if orders.size == 1 { (result is not none) == can_carry(truck, orders[0]) }
+
   if orders.sum(order => order.min_kg) > truck.max_kg { return none }
+  if orders is [order] { return fit_alone(truck, order) }
 
   search = Search.new(truck, orders, counts_cleanouts: false)
   var stack: List<Partial> = [search.start()]
   for _ in 0..steps_for_any_fit + search.bins.size {
+    invariant every each in stack { search.is_consistent(each) }
+
     partial = try stack.pop()
     if search.bound(partial) is none { continue }
     if partial.decided == search.bins.size { return partial.owners }
@@ -26,15 +34,45 @@ pub fn any_fit(truck: Truck, orders: [Order]) -> List<Int?>? {
   none
 }
 
+// One order needs no search, since it can have every compartment.
+fn fit_alone(truck: Truck, order: Order) -> List<Int?>? {
+  claim (result is not none)
+    == (order.min_kg
+      <= range_list(0, truck.compartments.size).sum(at => room_in(truck, at, order.feed)))
+  claim if result is some(owners) {
+    owners.size == truck.compartments.size
+      and order.min_kg <= room_for(0, order.feed, truck, owners)
+  }
+
+  room_kg = truck.compartments.sum(compartment => capacity_kg(compartment, order.feed))
+  if room_kg < order.min_kg { return none }
+  List<Int?>.filled(truck.compartments.size, 0)
+}
+
 // Improves on a known fit: the fewest cleanouts, then the most feed, then the fewest compartments.
 pub fn best_fit(truck: Truck, orders: [Order], known: [Int?]) -> List<Int?> {
+  claim if is_fit(truck, orders, known) { is_fit(truck, orders, result) }
+
   search = Search.new(truck, orders, counts_cleanouts: true)
   var best = search.start()
-  for bin in search.bins { best = search.decide(best, known[bin.position]) }
+  for at, bin in search.bins {
+    invariant search.is_consistent(best) and best.decided == at
+    invariant every done in 0..at {
+      best.owners[search.bins[done].position] == known[search.bins[done].position]
+    }
+
+    best = search.decide(best, known[bin.position])
+  }
+
+  proof pigeonhole_in_range(search.bins, bin => bin.position, 0, search.bins.size)
+  prove if is_fit(truck, orders, known) { best.owners == known }
   var best_cost = search.bound(best) else panic("the known fit carries every minimum")
 
   var stack: List<Partial> = [search.start()]
   for _ in 0..steps_for_best_fit {
+    invariant every each in stack { search.is_consistent(each) }
+    invariant if is_fit(truck, orders, known) { is_fit(truck, orders, best.owners) }
+
     partial = stack.pop() else break
     cost = search.bound(partial) else continue
     if cost >= best_cost { continue }
@@ -67,12 +105,40 @@ data Bin {
 data Partial { decided: Int, owners: List<Int?>, room_kg: List<Int>, cleanouts: Int, used: Int }
 
 // The bins go from the largest to the smallest.
-data Search { orders: [Order], bins: List<Bin>, limit_kg: Int }
+type Search { truck: read Truck, orders: [Order], bins: List<Bin> }
+  claim @bins.size == @truck.compartments.size and @bins.all_distinct(bin => bin.position)
+  claim every bin in @bins { is_bin_of(bin, @truck, @orders) }
+
+spec fn is_bin_of(bin: Bin, truck: Truck, orders: [Order]) -> Bool {
+  0 <= bin.position < truck.compartments.size
+    and bin.room_kg.size == orders.size
+    and every at in 0..orders.size {
+      bin.room_kg[at] == room_in(truck, bin.position, orders[at].feed)
+    }
+}
+
+// The room that it has counted is the room that it has given out.
+spec fn Search.is_consistent(self, partial: Partial) -> Bool {
+  0 <= partial.decided <= @bins.size
+    and partial.owners.size == @bins.size
+    and partial.room_kg.size == @orders.size
+    and (every at in partial.decided..@bins.size { partial.owners[@bins[at].position] is none })
+    and every at in 0..@orders.size {
+      partial.room_kg[at] == room_for(at, @orders[at].feed, @truck, partial.owners)
+    }
+}
 
 fn Search.new(truck: Truck, orders: [Order], counts_cleanouts: Bool) -> Search {
+  claim identical(result.truck, truck) and identical(result.orders, orders)
+
   positions = List.filled_by(truck.compartments.size, at => at)
   var bins = List<Bin>(), litres_onward = 0, clean_kg_onward = List.filled(orders.size, 0)
-  for position in positions.sorted_by(at => (truck.compartments[at].litres, -at)) {
+  by_size = positions.sorted_by(at => (truck.compartments[at].litres, -at))
+  for done, position in by_size {
+    invariant bins.size == done and every at in 0..done {
+      bins[at].position == by_size[at] and is_bin_of(bins[at], truck, orders)
+    }
+
     compartment = truck.compartments[position]
     room_kg: List<Int> = orders.map(order => Int(capacity_kg(compartment, order.feed)))
     needs_cleanout =
@@ -86,19 +152,33 @@ fn Search.new(truck: Truck, orders: [Order], counts_cleanouts: Bool) -> Search {
   }
 
   bins.reverse()
-  Search { orders, bins, limit_kg: truck.max_kg }
+  Search { truck, orders, bins }
 }
 
 fn Search.start(self) -> Partial {
+  claim @is_consistent(result) and result.decided == 0
+
   owners = List<Int?>.filled(@bins.size, none)
   Partial { decided: 0, owners, room_kg: List.filled(@orders.size, 0), cleanouts: 0, used: 0 }
 }
 
 // Gives the next bin to an order, or leaves it empty.
 fn Search.decide(self, take partial: Partial, owner: Int?) -> Partial {
+  proved require @is_consistent(partial) and partial.decided < @bins.size
+  claim @is_consistent(result) and result.decided == old partial.decided + 1
+  claim result.owners
+    == (old partial.owners).with_item_at(@bins[old partial.decided].position, owner)
+
   bin = @bins[partial.decided]
   partial.decided += 1
   if owner is some(at) {
+    prove every each in 0..@orders.size {
+      room_for(each, @orders[each].feed, @truck, partial.owners.with_item_at(bin.position, owner))
+        == partial.room_kg[each] + if each == at { bin.room_kg[each] } else { 0 }
+    } by {
+      adds_room(each, @orders[each].feed, @truck, partial.owners, bin.position, at)
+    }
+
     partial.owners[bin.position] = at
     partial.room_kg[at] += bin.room_kg[at]
     partial.used += 1
@@ -108,9 +188,19 @@ fn Search.decide(self, take partial: Partial, owner: Int?) -> Partial {
   partial
 }
 
+proof fn adds_room(owner: Int, feed: Feed, truck: Truck, owners: [Int?], at: Int, taker: Int) {
+  require 0 <= at < owners.size and owners[at] is none
+  claim room_for(owner, feed, truck, owners.with_item_at(at, taker))
+    == room_for(owner, feed, truck, owners)
+      + if owner == taker { room_in(truck, at, feed) } else { 0 }
+}
+
 // The ways to decide the next bin. The likeliest comes last, so that a stack tries it first: an
 // order that needs no cleanout, and is furthest from its minimum.
 fn Search.branches(self, partial: Partial) -> List<Partial> {
+  proved require @is_consistent(partial) and partial.decided < @bins.size
+  claim every branch in result { @is_consistent(branch) }
+
   bin = @bins[partial.decided]
   var takers = List.filled_by(@orders.size, at => at)
   takers.retain(at => partial.room_kg[at] < @orders[at].max_kg)
@@ -124,6 +214,12 @@ fn Search.branches(self, partial: Partial) -> List<Partial> {
 // A cost that no way of finishing `partial` can beat, which is exact once it's finished. Returns
 // none if the bins that are left can't bring every order up to its minimum.
 fn Search.bound(self, partial: Partial) -> Cost? {
+  proved require @is_consistent(partial)
+  claim if partial.decided == @bins.size {
+    (result is not none)
+      == every at in 0..@orders.size { @orders[at].min_kg <= partial.room_kg[at] }
+  }
+
   var cleanouts_due = 0, bins_due = 0, litres_due = 0
   for at, order in @orders {
     lacking_kg = order.min_kg - partial.room_kg[at]
@@ -138,7 +234,7 @@ fn Search.bound(self, partial: Partial) -> Cost? {
 
   Cost {
     cleanouts: partial.cleanouts + cleanouts_due,
-    unused_kg: max(@limit_kg - @most_kg(partial), 0),
+    unused_kg: max(@truck.max_kg - @most_kg(partial), 0),
     compartments: partial.used + bins_due,
   }
 }

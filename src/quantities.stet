@@ -26,6 +26,13 @@ pub spec fn is_fit(truck: Truck, orders: [Order], owners: [Int?]) -> Bool {
     }
 }
 
+// Whether a truck could carry an order's minimum if it carried nothing else.
+pub spec fn can_carry(truck: Truck, order: Order) -> Bool {
+  order.min_kg <= truck.max_kg
+    and order.min_kg
+      <= range_list(0, truck.compartments.size).sum(at => room_in(truck, at, order.feed))
+}
+
 pub fn capacity_kg(compartment: Compartment, feed: Feed) -> Size {
   claim result * 1000 <= compartment.litres * feed.kg_per_m3 < (result + 1) * 1000
 

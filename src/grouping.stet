@@ -4,6 +4,7 @@ import ./cleanouts
 import ./cooperative { Cooperative, Farm, Truck }
 import ./fitting
 import ./orders { Order }
+import ./quantities { can_carry, is_fit }
 
 // The orders for one trip. `truck` and `members` are positions in the day's trucks and orders, and
 // `owners` is a way to fit them, which gives each compartment to a position in `members`.
@@ -11,22 +12,84 @@ pub data Group { truck: Int, members: List<Int>, owners: List<Int?> }
 
 pub fn Group.orders(self, all: [Order]) -> List<Order> { @members.map(at => all[at]) }
 
+// It has orders, its truck can carry them, and every two of their farms are near each other.
+pub spec fn Group.is_valid(self, trucks: [Truck], orders: [Order], nearby_km: u32) -> Bool {
+  @is_carried(trucks, orders) and are_all_near(@members, orders, nearby_km)
+}
+
+pub spec fn Group.is_carried(self, trucks: [Truck], orders: [Order]) -> Bool {
+  0 <= @truck < trucks.size
+    and @members.size > 0
+    and (every at in @members { 0 <= at < orders.size })
+    and is_fit(trucks[@truck], @members.map(at => orders[at]), @owners)
+}
+
+pub spec fn are_all_near(members: [Int], orders: [Order], nearby_km: u32) -> Bool {
+  every a in members {
+    every b in members {
+      0 <= a < orders.size
+        and 0 <= b < orders.size
+        and (a == b or is_near(orders[a].farm, orders[b].farm, nearby_km))
+    }
+  }
+}
+
+// Either way will do. That the two ways measure the same is only tested.
+pub spec fn is_near(a: Farm, b: Farm, nearby_km: u32) -> Bool {
+  min(a.location.metres_to(b.location), b.location.metres_to(a.location)) <= nearby_km * 1000
+}
+
+// How many times an order is in the groups.
+pub spec fn places_of(order: Int, groups: [Group]) -> Int {
+  claim result >= 0
+
+  groups.sum(each => each.members.count_of(order))
+}
+
+pub spec fn trips_of(truck: Int, groups: [Group]) -> Int {
+  groups.count(each => each.truck == truck)
+}
+
+pub spec fn keeps_to_trips(trucks: [Truck], groups: [Group]) -> Bool {
+  every at in 0..trucks.size { trips_of(at, groups) <= trucks[at].trips }
+}
+
+// Every truck that could carry this order has used all of its trips.
+pub spec fn has_no_spare_trip(order: Order, trucks: [Truck], groups: [Group]) -> Bool {
+  every at in 0..trucks.size {
+    if can_carry(trucks[at], order) { trips_of(at, groups) >= trucks[at].trips }
+  }
+}
+
 pub fn are_nearby(a: Farm, b: Farm, nearby_km: u32) -> Bool {
+  claim if result { is_near(a, b, nearby_km) and is_near(b, a, nearby_km) }
+
   a.location.metres_to(b.location) <= Int(nearby_km) * 1000
 }
 
 // Returns the groups, the most urgent first. An order that's in none of them has to wait.
 pub fn group(day: Cooperative, orders: [Order]) -> List<Group> {
+  claim every each in result { each.is_valid(day.trucks, orders, day.nearby_km) }
+  claim keeps_to_trips(day.trucks, result)
+  claim every order in 0..orders.size { places_of(order, result) <= 1 }
+  claim every order in 0..orders.size {
+    places_of(order, result) == 1 or has_no_spare_trip(orders[order], day.trucks, result)
+  }
+
   var board = Board { trucks: day.trucks, orders, nearby_km: day.nearby_km, groups: [] }
   var waiting = List<Int>.filled_by(orders.size, at => at)
 
   // Moving a group can free a truck for an order that was passed over, so go round again.
   loop {
-    var passed_over = List<Int>()
-    for order in waiting {
-      if not (board.place(order) or board.make_room(order)) { passed_over.push(order) }
+    invariant identical(board.trucks, day.trucks)
+      and identical(board.orders, orders)
+      and board.nearby_km == day.nearby_km
+    invariant every order in waiting { 0 <= order < orders.size }
+    invariant every order in 0..orders.size {
+      places_of(order, board.groups) + waiting.count_of(order) == 1
     }
 
+    passed_over = board.offer_all(waiting)
     if passed_over.size == waiting.size { break }
     waiting = passed_over
   }
@@ -34,11 +97,69 @@ pub fn group(day: Cooperative, orders: [Order]) -> List<Group> {
   board.groups.sorted_by(each => each.members.min() else panic("a group has an order"))
 }
 
-data Board { trucks: [Truck], orders: [Order], nearby_km: u32, groups: List<Group> }
+type Board { trucks: [Truck], orders: [Order], nearby_km: u32, groups: List<Group> }
+  claim every each in @groups { each.is_valid(@trucks, @orders, @nearby_km) }
+  claim keeps_to_trips(@trucks, @groups)
+
+  // An order that has a place never loses it.
+  claim every method {
+    every order: Int { places_of(order, @groups) >= places_of(order, old @groups) }
+  }
+
+// It's the earlier board with just these orders added, though others may have been moved.
+spec fn Board.adds(self, earlier: Board, added: [Int]) -> Bool {
+  @is_same_day(earlier) and every order: Int {
+    places_of(order, @groups) == places_of(order, earlier.groups) + added.count_of(order)
+  }
+}
+
+spec fn Board.is_same_day(self, other: Board) -> Bool {
+  identical(@trucks, other.trucks)
+    and identical(@orders, other.orders)
+    and @nearby_km == other.nearby_km
+}
+
+// Finds a place for each of these orders in turn, and returns those that got none.
+fn Board.offer_all(edit self, waiting: [Int]) -> List<Int> {
+  proved require every order in waiting { 0 <= order < @orders.size }
+  claim @is_same_day(old self)
+  claim every order in result { 0 <= order < @orders.size }
+  claim every order: Int {
+    places_of(order, @groups) + result.count_of(order)
+      == places_of(order, old @groups) + waiting.count_of(order)
+  }
+
+  claim if result.size == waiting.size {
+    every order in result { has_no_spare_trip(@orders[order], @trucks, @groups) }
+  }
+
+  var passed_over = List<Int>()
+  for done, order in waiting {
+    invariant @is_same_day(old self) and passed_over.size <= done
+    invariant every other in passed_over { 0 <= other < @orders.size }
+    invariant every other: Int { places_of(other, @groups) >= places_of(other, old @groups) }
+    invariant every other: Int {
+      places_of(other, @groups) + passed_over.count_of(other)
+        == places_of(other, old @groups) + waiting[..done].count_of(other)
+    }
+
+    invariant if passed_over.size == done {
+      every other in passed_over { has_no_spare_trip(@orders[other], @trucks, @groups) }
+    }
+
+    if not (@place(order) or @make_room(order)) { passed_over.push(order) }
+  }
+
+  passed_over
+}
 
 // Adds an order to the nearest group that can take it, on another truck if need be, or else starts
 // a new group. Returns false if neither is possible.
 fn Board.place(edit self, order: Int) -> Bool {
+  proved require 0 <= order < @orders.size
+  claim if result { @adds(old self, [order]) } else { identical(self, old self) }
+  claim result or has_no_spare_trip(@orders[order], @trucks, @groups)
+
   for at in @groups_near(order) {
     members = @groups[at].members + [order]
     if (@fit(@groups[at].truck, members) else @fit_spare_trip(members)) is some(larger) {
@@ -55,7 +176,12 @@ fn Board.place(edit self, order: Int) -> Bool {
 // Gives an order the trip of a group whose orders can all be placed again. Without this, small
 // orders could hold the only truck that a large one fits. Changes nothing if it returns false.
 fn Board.make_room(edit self, order: Int) -> Bool {
+  proved require 0 <= order < @orders.size
+  claim if result { @adds(old self, [order]) } else { identical(self, old self) }
+
   for at in 0..@groups.size {
+    invariant identical(self, old self)
+
     alone = @fit(@groups[at].truck, [order]) else continue
     before = copy @groups
     displaced = replace(edit @groups[at], alone)
@@ -67,7 +193,13 @@ fn Board.make_room(edit self, order: Int) -> Bool {
 }
 
 fn Board.place_all(edit self, members: [Int]) -> Bool {
-  for order in members {
+  proved require every order in members { 0 <= order < @orders.size }
+  claim @is_same_day(old self)
+  claim if result { @adds(old self, members) }
+
+  for done, order in members {
+    invariant @adds(old self, members[..done])
+
     if not @place(order) { return false }
   }
 
@@ -77,10 +209,20 @@ fn Board.place_all(edit self, members: [Int]) -> Bool {
 // The groups in which every farm is near this order's, the closest first. It leaves out those that
 // are plainly full, which on a busy day saves measuring most of the distances.
 fn Board.groups_near(self, order: Int) -> List<Int> {
+  proved require 0 <= order < @orders.size
+  claim every at in result {
+    0 <= at < @groups.size and are_all_near(@groups[at].members + [order], @orders, @nearby_km)
+  }
+
   farm = @orders[order].farm
   spare = @spare_trucks()
   var near = List<(Int, Int)>()
   for at, each in @groups {
+    invariant every found in near {
+      0 <= found.1 < @groups.size
+        and are_all_near(@groups[found.1].members + [order], @orders, @nearby_km)
+    }
+
     kg = @orders[order].min_kg + each.members.sum(other => @orders[other].min_kg)
     count = each.members.size + 1
     has_room = may_carry(@trucks[each.truck], kg, count)
@@ -101,14 +243,42 @@ fn may_carry(truck: Truck, kg: Int, order_count: Int) -> Bool {
 
 data SpareTruck { truck: Int, trips_planned: Int }
 
+spec fn Board.is_spare(self, truck: Int) -> Bool {
+  0 <= truck < @trucks.size and trips_of(truck, @groups) < @trucks[truck].trips
+}
+
 // The trucks that can make another trip.
 fn Board.spare_trucks(self) -> List<SpareTruck> {
+  claim every each in result { @is_spare(each.truck) }
+  claim every at in 0..@trucks.size {
+    if @is_spare(at) {
+      any each in result { each.truck == at }
+    }
+  }
+
   var all = List.filled_by(@trucks.size, truck => SpareTruck { truck, trips_planned: 0 })
-  for each in @groups { all[each.truck].trips_planned += 1 }
+  for done, each in @groups {
+    invariant all.size == @trucks.size and every at in 0..all.size {
+      all[at].truck == at and all[at].trips_planned == trips_of(at, @groups[..done])
+    }
+
+    all[each.truck].trips_planned += 1
+  }
+
   all.filter(each => each.trips_planned < @trucks[each.truck].trips)
 }
 
 fn Board.fit(self, truck: Int, members: [Int]) -> Group? {
+  proved require 0 <= truck < @trucks.size and members.size > 0
+  proved require every order in members { 0 <= order < @orders.size }
+  claim if result is some(fitted) {
+    fitted.truck == truck and fitted.members == members and fitted.is_carried(@trucks, @orders)
+  }
+
+  claim if members.size == 1 {
+    (result is not none) == can_carry(@trucks[truck], @orders[members[0]])
+  }
+
   owners = try fitting.any_fit(@trucks[truck], members.map(at => @orders[at]))
   Group { truck, members: copy members, owners }
 }
@@ -116,6 +286,15 @@ fn Board.fit(self, truck: Int, members: [Int]) -> Group? {
 // Of the trucks with a trip to spare, prefers the one that's least likely to need cleaning, then
 // the one with the fewest trips so far, and then the smallest.
 fn Board.fit_spare_trip(self, members: [Int]) -> Group? {
+  proved require members.size > 0 and every order in members { 0 <= order < @orders.size }
+  claim if result is some(fitted) {
+    @is_spare(fitted.truck) and fitted.members == members and fitted.is_carried(@trucks, @orders)
+  }
+
+  claim if members.size == 1 and result is none {
+    has_no_spare_trip(@orders[members[0]], @trucks, @groups)
+  }
+
   ranked = @spare_trucks().map(spare => {
     (@clashes(spare.truck, members), spare.trips_planned, @trucks[spare.truck].max_kg, spare.truck)
   })

@@ -13,6 +13,16 @@ test "orders share a load only if every two farms are near each other" {
   expect grouped([large(), large()], [pig(1, 0), pig(1, 10), pig(1, 11)]) == "0: [0, 1], 1: [2]"
 }
 
+test "farms are near each other up to the limit, and not a metre beyond" {
+  var far = pig(1, 10)
+  expect samples.mill.metres_to(far.farm.location) == 10_000
+  expect grouped([large()], [pig(1, 0), far]) == "0: [0, 1]"
+
+  far.farm.location.longitude *= 1.0001
+  expect samples.mill.metres_to(far.farm.location) == 10_001
+  expect grouped([large()], [pig(1, 0), far]) == "0: [0]"
+}
+
 test "an order joins the closer of two loads" {
   expect grouped([large(), large()], [pig(1, 0), pig(1, 12), pig(1, 7)]) == "0: [0], 1: [1, 2]"
 }

@@ -32,3 +32,14 @@ test "a distance is the same both ways" (a: Location, b: Location) {
   expect a.metres_to(b) == b.metres_to(a)
   expect a.metres_to(a) == 0
 }
+
+// The proofs take `metres_to` as what distance means, so this checks it by another formula.
+test "a distance agrees with the angle between the two places" (a: Location, b: Location) {
+  (north_a, north_b) = (a.latitude.to_radians(), b.latitude.to_radians())
+  east = (b.longitude - a.longitude).to_radians()
+  across = north_b.cos() * east.sin()
+  along = north_a.cos() * north_b.sin() - north_a.sin() * north_b.cos() * east.cos()
+  cosine = north_a.sin() * north_b.sin() + north_a.cos() * north_b.cos() * east.cos()
+  angle = (across * across + along * along).sqrt().atan2(cosine)
+  expect (F64(a.metres_to(b)) - 6_371_000.0 * angle).abs() <= 1.0
+}

@@ -61,6 +61,21 @@ pub spec fn has_no_spare_trip(order: Order, trucks: [Truck], groups: [Group]) ->
   }
 }
 
+// How many of the day's trips could carry this order.
+pub spec fn trips_able(order: Order, trucks: [Truck]) -> Int {
+  trucks.sum(truck => if can_carry(truck, order) { Int(truck.trips) } else { 0 })
+}
+
+// How many of the orders that are listed before this one have a place.
+pub spec fn placed_before(order: Int, groups: [Group]) -> Int {
+  range_list(0, order).sum(earlier => places_of(earlier, groups))
+}
+
+// There's a more urgent order with a place for each trip that could carry this one.
+pub spec fn is_outranked(order: Int, orders: [Order], trucks: [Truck], groups: [Group]) -> Bool {
+  0 <= order < orders.size and trips_able(orders[order], trucks) <= placed_before(order, groups)
+}
+
 pub fn are_nearby(a: Farm, b: Farm, nearby_km: u32) -> Bool {
   claim if result { is_near(a, b, nearby_km) and is_near(b, a, nearby_km) }
 
@@ -76,6 +91,11 @@ pub fn group(day: Cooperative, orders: [Order]) -> List<Group> {
     places_of(order, result) == 1 or has_no_spare_trip(orders[order], day.trucks, result)
   }
 
+  // Less urgent orders are never the only reason that an order waits.
+  claim every order in 0..orders.size {
+    places_of(order, result) == 1 or is_outranked(order, orders, day.trucks, result)
+  }
+
   var board = Board { trucks: day.trucks, orders, nearby_km: day.nearby_km, groups: [] }
   var waiting = List<Int>.filled_by(orders.size, at => at)
 
@@ -89,12 +109,23 @@ pub fn group(day: Cooperative, orders: [Order]) -> List<Group> {
       places_of(order, board.groups) + waiting.count_of(order) == 1
     }
 
+    invariant board.is_in_turn(waiting)
+
     passed_over = board.offer_all(waiting)
     if passed_over.size == waiting.size { break }
     waiting = passed_over
   }
 
-  board.groups.sorted_by(each => each.members.min() else panic("a group has an order"))
+  spec unsorted = board.groups
+  groups = board.groups.sorted_by(each => each.members.min() else panic("a group has an order"))
+  prove every order: Int { places_of(order, groups) == places_of(order, unsorted) }
+  prove every order in 0..orders.size {
+    placed_before(order, groups) >= placed_before(order, unsorted)
+  } by {
+    keeps_rank(order, unsorted, groups)
+  }
+
+  groups
 }
 
 type Board { trucks: [Truck], orders: [Order], nearby_km: u32, groups: List<Group> }
@@ -119,11 +150,18 @@ spec fn Board.is_same_day(self, other: Board) -> Bool {
     and @nearby_km == other.nearby_km
 }
 
+// Either no order has had its turn yet, or each of these has had one and was outranked.
+spec fn Board.is_in_turn(self, waiting: [Int]) -> Bool {
+  (@groups.size == 0 and waiting == range_list(0, @orders.size))
+    or every order in waiting { is_outranked(order, @orders, @trucks, @groups) }
+}
+
 // Finds a place for each of these orders in turn, and returns those that got none.
 fn Board.offer_all(edit self, waiting: [Int]) -> List<Int> {
   proved require every order in waiting { 0 <= order < @orders.size }
+  proved require @is_in_turn(waiting)
   claim @is_same_day(old self)
-  claim every order in result { 0 <= order < @orders.size }
+  claim every order in result { is_outranked(order, @orders, @trucks, @groups) }
   claim every order: Int {
     places_of(order, @groups) + result.count_of(order)
       == places_of(order, old @groups) + waiting.count_of(order)
@@ -136,7 +174,7 @@ fn Board.offer_all(edit self, waiting: [Int]) -> List<Int> {
   var passed_over = List<Int>()
   for done, order in waiting {
     invariant @is_same_day(old self) and passed_over.size <= done
-    invariant every other in passed_over { 0 <= other < @orders.size }
+    invariant every other in passed_over { is_outranked(other, @orders, @trucks, @groups) }
     invariant every other: Int { places_of(other, @groups) >= places_of(other, old @groups) }
     invariant every other: Int {
       places_of(other, @groups) + passed_over.count_of(other)
@@ -147,7 +185,26 @@ fn Board.offer_all(edit self, waiting: [Int]) -> List<Int> {
       every other in passed_over { has_no_spare_trip(@orders[other], @trucks, @groups) }
     }
 
-    if not (@place(order) or @make_room(order)) { passed_over.push(order) }
+    spec before = @groups
+    if not (@place(order) or @make_room(order)) {
+      prove is_outranked(order, @orders, @trucks, @groups) by {
+        if (old @groups).size == 0 and waiting == range_list(0, @orders.size) {
+          prove every other: Int { other < order or waiting[..done].count_of(other) == 0 }
+          prove every other: Int { other < order or places_of(other, @groups) == 0 }
+          outranked_in_turn(order, @orders, @trucks, @groups)
+        } else {
+          keeps_rank(order, old @groups, @groups)
+        }
+      }
+
+      passed_over.push(order)
+    }
+
+    prove every other in passed_over {
+      placed_before(other, before) <= placed_before(other, @groups)
+    } by {
+      keeps_rank(other, before, @groups)
+    }
   }
 
   passed_over
@@ -318,4 +375,65 @@ fn Board.clashes(self, at: Int, members: [Int]) -> Int {
   }
 
   traces.count(carried => members.any(order => cleanouts.is_needed(carried, @orders[order].feed)))
+}
+
+proof fn keeps_rank(order: Int, before: [Group], after: [Group]) {
+  require every other in 0..order { places_of(other, before) <= places_of(other, after) }
+  claim placed_before(order, before) <= placed_before(order, after)
+}
+
+// Each trip that could carry the order is taken, and each trip has an order that's more urgent.
+proof fn outranked_in_turn(order: Int, orders: [Order], trucks: [Truck], groups: [Group]) {
+  require 0 <= order < orders.size and has_no_spare_trip(orders[order], trucks, groups)
+  require every each in groups { each.is_carried(trucks, orders) }
+  require every later in order..orders.size { places_of(later, groups) == 0 }
+  claim is_outranked(order, orders, trucks, groups)
+
+  trips_add_up(trucks.size, groups)
+  prove trips_able(orders[order], trucks)
+    <= range_list(0, trucks.size).sum(at => trips_of(at, groups))
+  prove every each in groups { 0 <= each.members[0] < order } by {
+    prove places_of(each.members[0], groups) > 0
+  }
+
+  places_add_up(order, groups)
+}
+
+proof fn trips_add_up(truck_count: Int, groups: [Group]) {
+  require every each in groups { 0 <= each.truck < truck_count }
+  claim range_list(0, truck_count).sum(at => trips_of(at, groups)) == groups.size
+
+  trucks = range_list(0, truck_count)
+  prove every each in groups { trucks.sum(at => Int(each.truck == at)) == 1 } by {
+    sum_differs_at(trucks, each.truck, at => Int(each.truck == at), _ => 0)
+  }
+
+  prove every at in trucks {
+    trips_of(at, groups) == groups.sum(each => Int(each.truck == at))
+  }
+
+  sum_by_rows_or_columns(
+    trucks,
+    groups,
+    (at, each) => Int(each.truck == at),
+    at => trips_of(at, groups),
+    _ => 1,
+  )
+}
+
+proof fn places_add_up(order: Int, groups: [Group]) {
+  require every each in groups { each.members.size > 0 and 0 <= each.members[0] < order }
+  claim groups.size <= placed_before(order, groups)
+
+  earlier = range_list(0, order)
+  sum_by_rows_or_columns(
+    earlier,
+    groups,
+    (at, each) => each.members.count_of(at),
+    at => places_of(at, groups),
+    each => earlier.sum(at => each.members.count_of(at)),
+  )
+  prove every each in groups { earlier.sum(at => each.members.count_of(at)) >= 1 } by {
+    sum_without(earlier, each.members[0], at => each.members.count_of(at))
+  }
 }

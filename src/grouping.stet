@@ -3,78 +3,12 @@
 import ./cleanouts
 import ./cooperative { Cooperative, Farm, Truck }
 import ./fitting
+import ./group_rules {
+  Group, are_all_near, has_no_spare_trip, is_near, is_outranked, keeps_rank, keeps_to_trips,
+  outranked_in_turn, placed_before, places_of, trips_of,
+}
 import ./orders { Order }
-import ./quantities { can_carry, is_fit }
-
-// The orders for one trip. `truck` and `members` are positions in the day's trucks and orders, and
-// `owners` is a way to fit them, which gives each compartment to a position in `members`.
-pub data Group { truck: Int, members: List<Int>, owners: List<Int?> }
-
-pub fn Group.orders(self, all: [Order]) -> List<Order> { @members.map(at => all[at]) }
-
-// It has orders, its truck can carry them, and every two of their farms are near each other.
-pub spec fn Group.is_valid(self, trucks: [Truck], orders: [Order], nearby_km: u32) -> Bool {
-  @is_carried(trucks, orders) and are_all_near(@members, orders, nearby_km)
-}
-
-pub spec fn Group.is_carried(self, trucks: [Truck], orders: [Order]) -> Bool {
-  0 <= @truck < trucks.size
-    and @members.size > 0
-    and (every at in @members { 0 <= at < orders.size })
-    and is_fit(trucks[@truck], @members.map(at => orders[at]), @owners)
-}
-
-pub spec fn are_all_near(members: [Int], orders: [Order], nearby_km: u32) -> Bool {
-  every a in members {
-    every b in members {
-      0 <= a < orders.size
-        and 0 <= b < orders.size
-        and (a == b or is_near(orders[a].farm, orders[b].farm, nearby_km))
-    }
-  }
-}
-
-// Either way will do. That the two ways measure the same is only tested.
-pub spec fn is_near(a: Farm, b: Farm, nearby_km: u32) -> Bool {
-  min(a.location.metres_to(b.location), b.location.metres_to(a.location)) <= nearby_km * 1000
-}
-
-// How many times an order is in the groups.
-pub spec fn places_of(order: Int, groups: [Group]) -> Int {
-  claim result >= 0
-
-  groups.sum(each => each.members.count_of(order))
-}
-
-pub spec fn trips_of(truck: Int, groups: [Group]) -> Int {
-  groups.count(each => each.truck == truck)
-}
-
-pub spec fn keeps_to_trips(trucks: [Truck], groups: [Group]) -> Bool {
-  every at in 0..trucks.size { trips_of(at, groups) <= trucks[at].trips }
-}
-
-// Every truck that could carry this order has used all of its trips.
-pub spec fn has_no_spare_trip(order: Order, trucks: [Truck], groups: [Group]) -> Bool {
-  every at in 0..trucks.size {
-    if can_carry(trucks[at], order) { trips_of(at, groups) >= trucks[at].trips }
-  }
-}
-
-// How many of the day's trips could carry this order.
-pub spec fn trips_able(order: Order, trucks: [Truck]) -> Int {
-  trucks.sum(truck => if can_carry(truck, order) { Int(truck.trips) } else { 0 })
-}
-
-// How many of the orders that are listed before this one have a place.
-pub spec fn placed_before(order: Int, groups: [Group]) -> Int {
-  range_list(0, order).sum(earlier => places_of(earlier, groups))
-}
-
-// There's a more urgent order with a place for each trip that could carry this one.
-pub spec fn is_outranked(order: Int, orders: [Order], trucks: [Truck], groups: [Group]) -> Bool {
-  0 <= order < orders.size and trips_able(orders[order], trucks) <= placed_before(order, groups)
-}
+import ./quantities { can_carry }
 
 pub fn are_nearby(a: Farm, b: Farm, nearby_km: u32) -> Bool {
   claim if result { is_near(a, b, nearby_km) and is_near(b, a, nearby_km) }
@@ -375,65 +309,4 @@ fn Board.clashes(self, at: Int, members: [Int]) -> Int {
   }
 
   traces.count(carried => members.any(order => cleanouts.is_needed(carried, @orders[order].feed)))
-}
-
-proof fn keeps_rank(order: Int, before: [Group], after: [Group]) {
-  require every other in 0..order { places_of(other, before) <= places_of(other, after) }
-  claim placed_before(order, before) <= placed_before(order, after)
-}
-
-// Each trip that could carry the order is taken, and each trip has an order that's more urgent.
-proof fn outranked_in_turn(order: Int, orders: [Order], trucks: [Truck], groups: [Group]) {
-  require 0 <= order < orders.size and has_no_spare_trip(orders[order], trucks, groups)
-  require every each in groups { each.is_carried(trucks, orders) }
-  require every later in order..orders.size { places_of(later, groups) == 0 }
-  claim is_outranked(order, orders, trucks, groups)
-
-  trips_add_up(trucks.size, groups)
-  prove trips_able(orders[order], trucks)
-    <= range_list(0, trucks.size).sum(at => trips_of(at, groups))
-  prove every each in groups { 0 <= each.members[0] < order } by {
-    prove places_of(each.members[0], groups) > 0
-  }
-
-  places_add_up(order, groups)
-}
-
-proof fn trips_add_up(truck_count: Int, groups: [Group]) {
-  require every each in groups { 0 <= each.truck < truck_count }
-  claim range_list(0, truck_count).sum(at => trips_of(at, groups)) == groups.size
-
-  trucks = range_list(0, truck_count)
-  prove every each in groups { trucks.sum(at => Int(each.truck == at)) == 1 } by {
-    sum_differs_at(trucks, each.truck, at => Int(each.truck == at), _ => 0)
-  }
-
-  prove every at in trucks {
-    trips_of(at, groups) == groups.sum(each => Int(each.truck == at))
-  }
-
-  sum_by_rows_or_columns(
-    trucks,
-    groups,
-    (at, each) => Int(each.truck == at),
-    at => trips_of(at, groups),
-    _ => 1,
-  )
-}
-
-proof fn places_add_up(order: Int, groups: [Group]) {
-  require every each in groups { each.members.size > 0 and 0 <= each.members[0] < order }
-  claim groups.size <= placed_before(order, groups)
-
-  earlier = range_list(0, order)
-  sum_by_rows_or_columns(
-    earlier,
-    groups,
-    (at, each) => each.members.count_of(at),
-    at => places_of(at, groups),
-    each => earlier.sum(at => each.members.count_of(at)),
-  )
-  prove every each in groups { earlier.sum(at => each.members.count_of(at)) >= 1 } by {
-    sum_without(earlier, each.members[0], at => each.members.count_of(at))
-  }
 }

@@ -1,7 +1,8 @@
 // The plan for a day: each truck's loads, and the orders left waiting.
 import ./cooperative { Cooperative, Truck }
 import ./fitting
-import ./grouping { Group }
+import ./group_rules { Group }
+import ./grouping
 import ./load { Load }
 import ./location { Location }
 import ./orders { Order }

@@ -1,6 +1,7 @@
 // Mends what the search for compartments can miss when it runs out of steps: a cleanout that isn't
 // needed, or clean room that's left empty. A load that was searched in full is left as it is.
 import ./cleanouts
+import ./cooperative { Truck }
 import ./load { Delivery, Load, is_in }
 import ./quantities { capacity_kg, is_fit, room_for, room_in }
 
@@ -47,6 +48,8 @@ pub fn improve(load: Load) -> Load {
   while (save_cleanout(best) else add_feed(best)) is some(owners) {
     invariant best.truck == load.truck and identical(best.orders(), load.orders())
 
+    // Load.of refuses only what isn't a fit, so this can't panic.
+    prove is_fit(load.truck, load.orders(), owners)
     best = Load.of(load.truck, load.orders(), owners) else panic("a change keeps every minimum")
   }
 
@@ -56,6 +59,7 @@ pub fn improve(load: Load) -> Load {
 // Gives out the compartments again without one that's cleaned needlessly, if there is one.
 fn save_cleanout(load: Load) -> List<Int?>? {
   claim if result is none { cleans_only_for_minimums(load) }
+  claim if result is some(owners) { is_fit(load.truck, load.orders(), owners) }
 
   for turn, delivery in load.deliveries {
     rooms = open_rooms(load, delivery)
@@ -76,6 +80,7 @@ fn save_cleanout(load: Load) -> List<Int?>? {
 // Gives clean empty compartments to an order that could take more, if there is one.
 fn add_feed(load: Load) -> List<Int?>? {
   claim if result is none { carries_all_that_fits(load) }
+  claim if result is some(owners) { is_fit(load.truck, load.orders(), owners) }
 
   spare_kg = load.truck.max_kg - load.kg()
   for turn, delivery in load.deliveries {
@@ -104,8 +109,25 @@ fn open_rooms(load: Load, delivery: Delivery) -> List<Size> {
 
 // Gives one order just enough of `rooms` for `wanted_kg`. The others keep their compartments.
 fn reassign(load: Load, turn: Int, rooms: [Size], wanted_kg: Int) -> List<Int?> {
+  proved require 0 <= turn < load.deliveries.size and rooms.size == load.truck.compartments.size
+  proved require load.deliveries[turn].order.min_kg <= wanted_kg <= rooms.sum()
+  proved require every at in 0..rooms.size {
+    rooms[at] <= open_kg_in(load, load.deliveries[turn], at)
+  }
+
+  claim is_fit(load.truck, load.orders(), result)
+
+  spec feed = load.deliveries[turn].order.feed
   var owners = List<Int?>(), given_kg = 0
   for at, room in rooms {
+    invariant owners.size == at and min(wanted_kg, rooms[..at].sum()) <= given_kg
+    invariant given_kg <= room_for(turn, feed, load.truck, owners)
+    invariant every other, delivery in load.deliveries {
+      every done in 0..at {
+        if other != turn and is_in(delivery, done) { owners[done] == other }
+      }
+    }
+
     holder = load.deliveries.find_where(delivery => delivery.kg_in[at] > 0)
     if room > 0 and given_kg < wanted_kg {
       owners.push(turn)
@@ -115,5 +137,24 @@ fn reassign(load: Load, turn: Int, rooms: [Size], wanted_kg: Int) -> List<Int?> 
     }
   }
 
+  prove every other, delivery in load.deliveries {
+    if other != turn {
+      delivery.kg_in.sum() <= room_for(other, delivery.order.feed, load.truck, owners)
+    }
+  } by {
+    holds_delivery(other, delivery, load.truck, owners)
+  }
+
+  prove load.orders().sum(order => order.min_kg)
+    <= load.deliveries.sum(delivery => delivery.kg_in.sum())
   owners
+}
+
+proof fn holds_delivery(owner: Int, delivery: Delivery, truck: Truck, owners: [Int?]) {
+  require delivery.kg_in.size == owners.size
+  require every at, kg in delivery.kg_in {
+    kg == 0 or (owners[at] == owner and kg <= room_in(truck, at, delivery.order.feed))
+  }
+
+  claim delivery.kg_in.sum() <= room_for(owner, delivery.order.feed, truck, owners)
 }

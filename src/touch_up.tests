@@ -1,5 +1,4 @@
 import random
-import ./cooperative { Truck }
 import ./orders { Order }
 import ./samples { Kind, order_of, truck_of }
 

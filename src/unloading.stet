@@ -17,9 +17,19 @@ data Partial { route: List<Int>, traces: List<Text>, cost: Cost }
 // Finds the route with the fewest pipe cleanouts, and of those, the shortest round trip. A route
 // holds positions in `orders`.
 pub fn best_route(mill: Location, pipe_carried: [Text], orders: [Order]) -> List<Int> {
+  claim is_permutation(result, range_list(0, orders.size))
+
   var stack: List<Partial> = [start(pipe_carried, true), start(pipe_carried, false)]
   var best: Partial? = none
-  for _ in 0..max_steps + orders.size {
+  for step in 0..max_steps + orders.size {
+    invariant every each in stack { each.repeats_none(orders) }
+    invariant if best is some(found) {
+      found.repeats_none(orders) and found.route.size == orders.size
+    }
+
+    invariant best is not none
+      or (stack.last() is some(top) and top.route.size == step and step <= orders.size)
+
     partial = stack.pop() else break
 
     // Going straight home is the least that's left to drive.
@@ -37,7 +47,24 @@ pub fn best_route(mill: Location, pipe_carried: [Text], orders: [Order]) -> List
     stack.append(branches)
   }
 
-  (best else panic("the first descent finds a route")).route
+  // The limit on steps never leaves it without a route.
+  prove best is not none
+  route = (best else panic("the first descent finds a route")).route
+  proof lists_each_once(route)
+  route
+}
+
+spec fn Partial.repeats_none(self, orders: [Order]) -> Bool {
+  @route.all_distinct(at => at) and every at in @route { 0 <= at < orders.size }
+}
+
+proof fn lists_each_once(route: [Int]) {
+  require route.all_distinct(at => at) and every at in route { 0 <= at < route.size }
+  claim is_permutation(route, range_list(0, route.size))
+
+  pigeonhole_in_range(route, at => at, 0, route.size)
+  prove every at in 0..route.size { route.count_of(at) == 1 }
+  prove every at in 0..route.size { range_list(0, route.size).count_of(at) == 1 }
 }
 
 // From the mill to each order's farm in turn, and back.
@@ -65,6 +92,17 @@ fn Partial.location(self, mill: Location, orders: [Order]) -> Location {
 
 // The orders that may come next. The truck doesn't leave a farm until it has finished there.
 fn Partial.choices(self, orders: [Order]) -> List<Int> {
+  claim every at in result { 0 <= at < orders.size and not @route.has(at) }
+  claim if @route.size < orders.size { result.size > 0 }
+
+  prove if @route.size < orders.size {
+    any at in 0..orders.size { not @route.has(at) }
+  } by {
+    if every at in 0..orders.size { @route.has(at) } {
+      pigeonhole(range_list(0, orders.size), at => at, @route)
+    }
+  }
+
   var left = List<Int>.filled_by(orders.size, at => at)
   left.retain(at => not @route.has(at))
   last = @route.last() else return left
@@ -73,6 +111,8 @@ fn Partial.choices(self, orders: [Order]) -> List<Int> {
 }
 
 fn Partial.unload(take self, next: Int, mill: Location, orders: [Order]) -> Partial {
+  claim result.route == old @route + [next]
+
   order = orders[next]
   is_cleaned = cleanouts.is_needed(@traces, order.feed)
   if is_cleaned { @cost.cleanouts += 1 }

@@ -16,10 +16,12 @@ pub spec fn Group.is_valid(self, trucks: [Truck], orders: [Order], nearby_km: u3
 }
 
 pub spec fn Group.is_carried(self, trucks: [Truck], orders: [Order]) -> Bool {
-  0 <= @truck < trucks.size
-    and @members.size > 0
-    and (every at in @members { 0 <= at < orders.size })
-    and is_fit(trucks[@truck], @members.map(at => orders[at]), @owners)
+  0 <= @truck < trucks.size and @members.size > 0 and @fits(trucks[@truck], orders)
+}
+
+pub spec fn Group.fits(self, truck: Truck, orders: [Order]) -> Bool {
+  (every at in @members { 0 <= at < orders.size })
+    and is_fit(truck, @members.map(at => orders[at]), @owners)
 }
 
 pub spec fn are_all_near(members: [Int], orders: [Order], nearby_km: u32) -> Bool {

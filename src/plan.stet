@@ -6,6 +6,7 @@ import ./grouping
 import ./load { Load }
 import ./location { Location }
 import ./orders { Order }
+import ./quantities { has_same_room, is_fit, keeps_fit, renumbers_fit, reorders }
 import ./touch_up
 import ./unloading
 
@@ -43,12 +44,29 @@ spec fn is_thrifty(load: Load) -> Bool {
   touch_up.cleans_only_for_minimums(load) and touch_up.carries_all_that_fits(load)
 }
 
+// The load has just the group's orders.
+spec fn carries(load: Load, group: Group, orders: [Order]) -> Bool {
+  (every at in group.members { 0 <= at < orders.size })
+    and is_permutation(
+      load.deliveries.map(delivery => delivery.order),
+      group.members.map(at => orders[at]),
+    )
+}
+
 fn load_round(mill: Location, truck: Truck, groups: [Group], orders: [Order]) -> List<Load> {
-  claim is_round_of(truck, result)
+  proved require every group in groups { group.fits(truck, orders) }
+  claim is_round_of(truck, result) and result.size == groups.size
+  claim every at in 0..groups.size { carries(result[at], groups[at], orders) }
 
   var loads = List<Load>()
-  for group in groups {
+  for done, group in groups {
+    invariant loads.size == done and is_round_of(truck, loads)
+    invariant every at in 0..done {
+      carries(loads[at], groups[at], orders) and has_same_room(loads[at].truck, truck)
+    }
+
     ready = if loads.last() is some(last) { last.truck_after() } else { copy truck }
+    proof keeps_fit(truck, ready, group.members.map(at => orders[at]), group.owners)
     loads.push(load_trip(mill, ready, group.orders(orders), group.owners))
   }
 
@@ -56,16 +74,28 @@ fn load_round(mill: Location, truck: Truck, groups: [Group], orders: [Order]) ->
 }
 
 fn load_trip(mill: Location, truck: Truck, orders: [Order], known_fit: [Int?]) -> Load {
+  proved require is_fit(truck, orders, known_fit)
   claim result.truck == truck and is_thrifty(result)
+  claim is_permutation(result.deliveries.map(delivery => delivery.order), orders)
 
   route = unloading.best_route(mill, truck.pipe_carried, orders)
   owners = fitting.best_fit(truck, orders, known_fit)
 
   // A load numbers its orders by when they're unloaded.
   owners_in_turn = owners.map(owner => route.find(try owner))
-  load =
-    Load.of(truck, route.map(at => orders[at]), owners_in_turn) else panic("a group fits its truck")
-  touch_up.improve(load)
+  in_turn = route.map(at => orders[at])
+
+  // Load.of refuses only what isn't a fit, so this can't panic.
+  prove is_fit(truck, in_turn, owners_in_turn) by {
+    renumbers_fit(truck, orders, owners, route, owners_in_turn)
+  }
+
+  prove is_permutation(in_turn, orders) by { reorders(orders, route) }
+  load = Load.of(truck, in_turn, owners_in_turn) else panic("a group fits its truck")
+  prove identical(load.orders(), in_turn)
+  improved = touch_up.improve(load)
+  prove identical(improved.deliveries.map(delivery => delivery.order), in_turn)
+  improved
 }
 
 fn left_waiting(trucks: [Truck], groups: [Group], orders: [Order]) -> List<Waiting> {

@@ -68,3 +68,46 @@ fn proportion(kg: Int, room: Size, all_room: Int) -> Size {
 
   if room == 0 { 0 } else { Size(i128(kg) * room / all_room) }
 }
+
+pub spec fn has_same_room(a: Truck, b: Truck) -> Bool {
+  a.max_kg == b.max_kg
+    and a.compartments.size == b.compartments.size
+    and every at in 0..a.compartments.size {
+      a.compartments[at].litres == b.compartments[at].litres
+    }
+}
+
+// A fit doesn't depend on the truck's traces.
+pub proof fn keeps_fit(truck: Truck, later: Truck, orders: [Order], owners: [Int?]) {
+  require has_same_room(later, truck) and is_fit(truck, orders, owners)
+  claim is_fit(later, orders, owners)
+}
+
+pub proof fn reorders(orders: [Order], route: [Int]) {
+  require is_permutation(route, range_list(0, orders.size))
+  require every at in route { 0 <= at < orders.size }
+  claim is_permutation(route.map(at => orders[at]), orders)
+
+  permutation_map(route, range_list(0, orders.size), at => orders[at])
+  prove identical(range_list(0, orders.size).map(at => orders[at]), orders)
+}
+
+// A fit doesn't depend on how its orders are numbered.
+pub proof fn renumbers_fit(
+  truck: Truck,
+  orders: [Order],
+  owners: [Int?],
+  route: [Int],
+  renumbered: [Int?],
+) {
+  require is_fit(truck, orders, owners) and renumbered.size == owners.size
+  require is_permutation(route, range_list(0, orders.size))
+  require every at in route { 0 <= at < orders.size }
+  require every turn, order in route {
+    every at in 0..owners.size { (renumbered[at] == turn) == (owners[at] == order) }
+  }
+
+  claim is_fit(truck, route.map(at => orders[at]), renumbered)
+
+  reorders(orders, route)
+}

@@ -10,7 +10,7 @@ import ./group_rules {
 import ./orders { Order }
 import ./quantities { can_carry }
 
-pub fn are_nearby(a: Farm, b: Farm, nearby_km: u32) -> Bool {
+fn are_nearby(a: Farm, b: Farm, nearby_km: u32) -> Bool {
   claim if result { is_near(a, b, nearby_km) and is_near(b, a, nearby_km) }
 
   a.location.metres_to(b.location) <= Int(nearby_km) * 1000

@@ -1,12 +1,17 @@
 // The plan for a day: each truck's loads, and the orders left waiting.
+part proofs/plan
+
 import ./cooperative { Cooperative, Truck }
 import ./fitting
-import ./group_rules { Group }
+import ./group_rules {
+  Group, are_all_near, has_no_spare_trip, trips_of, is_near, is_outranked, placed_before, places_of,
+  trips_able,
+}
 import ./grouping
 import ./load { Load }
 import ./location { Location }
 import ./orders { Order }
-import ./quantities { has_same_room, is_fit, keeps_fit, renumbers_fit, reorders }
+import ./quantities { can_carry, has_same_room, is_fit, keeps_fit, renumbers_fit, reorders }
 import ./touch_up
 import ./unloading
 
@@ -19,7 +24,23 @@ pub data Plan { rounds: List<List<Load>>, waiting: List<Waiting> }
 pub fn make(day: Cooperative, orders: [Order]) -> Plan {
   claim result.rounds.size == day.trucks.size
   claim every at in 0..day.trucks.size { is_round_of(day.trucks[at], result.rounds[at]) }
-  claim result.has_each_once(orders) and result.keeps_nearby(day.nearby_km)
+  claim result.has_each_once(orders)
+  claim every round in result.rounds {
+    every load in round { has_only_nearby(load, day.nearby_km) }
+  }
+
+  // A truck keeps to its number of trips.
+  claim every at in 0..day.trucks.size { result.rounds[at].size <= day.trucks[at].trips }
+
+  // No order waits while a spare trip could carry it.
+  claim every left in result.waiting {
+    every at, truck in day.trucks {
+      if can_carry(truck, left.order) { result.rounds[at].size == truck.trips }
+    }
+  }
+
+  claim every left in result.waiting { left.has_true_reason(day.trucks) }
+  claim result.serves_urgent_first(orders, day.trucks)
 
   groups = grouping.group(day, orders)
   rounds = List.filled_by(
@@ -27,9 +48,57 @@ pub fn make(day: Cooperative, orders: [Order]) -> Plan {
     at => load_round(day.mill, day.trucks[at], groups.filter(group => group.truck == at), orders),
   )
   plan = Plan { rounds, waiting: left_waiting(day.trucks, groups, orders) }
-  if not plan.has_each_once(orders) { panic("an order was lost or planned twice") }
-  if not plan.keeps_nearby(day.nearby_km) { panic("distant farms share a load") }
+  prove every at in 0..plan.rounds.size { plan.rounds[at].size == trips_of(at, groups) } by {
+    filter_is(groups, group => group.truck == at)
+  }
+
+  prove every turn, left in plan.waiting { has_no_spare_trip(left.order, day.trucks, groups) } by {
+    prove identical(left.order, orders[unplaced(orders.size, groups)[turn]])
+  }
+
+  proof accounts_for_orders(plan, groups, day.trucks, orders)
+  prove every at in 0..plan.rounds.size {
+    every turn in 0..plan.rounds[at].size { has_only_nearby(plan.rounds[at][turn], day.nearby_km) }
+  } by {
+    stays_nearby(plan.rounds[at][turn], groups_on(at, groups)[turn], orders, day.nearby_km)
+  }
+
   plan
+}
+
+spec fn Plan.times_loaded(self, order: Order) -> Int {
+  @rounds.sum(round => round.sum(load => orders_on(load).count_of(order)))
+}
+
+spec fn orders_on(load: Load) -> [Order] { load.deliveries.map(delivery => delivery.order) }
+
+// The orders that are loaded or waiting are exactly these.
+spec fn Plan.has_each_once(self, orders: [Order]) -> Bool {
+  every order: Order {
+    @times_loaded(order) + @waiting.map(left => left.order).count_of(order)
+      == orders.count_of(order)
+  }
+}
+
+spec fn has_only_nearby(load: Load, nearby_km: u32) -> Bool {
+  every a in orders_on(load) {
+    every b in orders_on(load) {
+      identical(a.farm, b.farm) or is_near(a.farm, b.farm, nearby_km)
+    }
+  }
+}
+
+// The dispatcher is told to split an order just when no truck could carry it.
+spec fn Waiting.has_true_reason(self, trucks: [Truck]) -> Bool {
+  (@reason is :too_large) == every truck in trucks { not can_carry(truck, @order) }
+}
+
+// An order is loaded, unless a more urgent one is loaded for each trip that could carry it.
+spec fn Plan.serves_urgent_first(self, orders: [Order], trucks: [Truck]) -> Bool {
+  every at, order in orders {
+    @times_loaded(order) > 0
+      or trips_able(order, trucks) <= orders[..at].count(earlier => @times_loaded(earlier) > 0)
+  }
 }
 
 // The first load starts from the truck that the dispatcher described, and each later one from what
@@ -47,10 +116,7 @@ spec fn is_thrifty(load: Load) -> Bool {
 // The load has just the group's orders.
 spec fn carries(load: Load, group: Group, orders: [Order]) -> Bool {
   (every at in group.members { 0 <= at < orders.size })
-    and is_permutation(
-      load.deliveries.map(delivery => delivery.order),
-      group.members.map(at => orders[at]),
-    )
+    and is_permutation(orders_on(load), group.members.map(at => orders[at]))
 }
 
 fn load_round(mill: Location, truck: Truck, groups: [Group], orders: [Order]) -> List<Load> {
@@ -76,7 +142,7 @@ fn load_round(mill: Location, truck: Truck, groups: [Group], orders: [Order]) ->
 fn load_trip(mill: Location, truck: Truck, orders: [Order], known_fit: [Int?]) -> Load {
   proved require is_fit(truck, orders, known_fit)
   claim result.truck == truck and is_thrifty(result)
-  claim is_permutation(result.deliveries.map(delivery => delivery.order), orders)
+  claim is_permutation(orders_on(result), orders)
 
   route = unloading.best_route(mill, truck.pipe_carried, orders)
   owners = fitting.best_fit(truck, orders, known_fit)
@@ -94,40 +160,33 @@ fn load_trip(mill: Location, truck: Truck, orders: [Order], known_fit: [Int?]) -
   load = Load.of(truck, in_turn, owners_in_turn) else panic("a group fits its truck")
   prove identical(load.orders(), in_turn)
   improved = touch_up.improve(load)
-  prove identical(improved.deliveries.map(delivery => delivery.order), in_turn)
+  prove identical(orders_on(improved), in_turn)
   improved
 }
 
 fn left_waiting(trucks: [Truck], groups: [Group], orders: [Order]) -> List<Waiting> {
+  claim every left in result { left.has_true_reason(trucks) }
+  claim identical(
+    result.map(left => left.order),
+    unplaced(orders.size, groups).map(at => orders[at]),
+  )
+
   var waiting = List<Waiting>()
   for at, order in orders {
+    invariant every left in waiting { left.has_true_reason(trucks) }
+    invariant identical(
+      waiting.map(left => left.order),
+      unplaced(at, groups).map(done => orders[done]),
+    )
+
+    prove groups.any(group => group.members.has(at)) == (places_of(at, groups) > 0) by {
+      is_placed(at, groups)
+    }
+
     if groups.any(group => group.members.has(at)) { continue }
     fits_alone = trucks.any(truck => fitting.any_fit(truck, orders[at..at + 1]) is not none)
     waiting.push(Waiting { order, reason: if fits_alone { :no_room } else { :too_large } })
   }
 
   waiting
-}
-
-// Whether the orders that are loaded or waiting are exactly these.
-fn Plan.has_each_once(self, orders: [Order]) -> Bool {
-  var planned = @waiting.map(each => each.order)
-  for round in @rounds {
-    for trip in round {
-      planned.append(trip.deliveries.map(delivery => delivery.order))
-    }
-  }
-
-  planned.sorted_by(order => order.id[..]) == orders.sorted_by(order => order.id[..])
-}
-
-fn Plan.keeps_nearby(self, nearby_km: u32) -> Bool {
-  for round in @rounds {
-    for trip in round {
-      farms = trip.deliveries.map(delivery => delivery.order.farm)
-      if not farms.all(a => farms.all(b => grouping.are_nearby(a, b, nearby_km))) { return false }
-    }
-  }
-
-  true
 }

@@ -28,16 +28,7 @@ test "a waiting order says whether any truck could carry it" {
   expect plan.waiting.map(each => each.reason) == [:no_room, :too_large, :too_large]
 }
 
-test "the final checks reject a lost order, a repeated one and distant farms" {
-  orders: List<Order> = [order_of(:pig, 1, 1, 0), order_of(:pig, 2, 2, 8)]
-  plan = make(day_with([truck_of(2500, [4000, 4000])]), orders)
-  expect not plan.has_each_once(orders + [order_of(:pig, 3, 3)])
-  repeated = Plan { ..plan, waiting: [Waiting { order: orders[0], reason: :no_room }] }
-  expect not repeated.has_each_once(orders)
-  expect not plan.keeps_nearby(7)
-}
-
-test "no truck makes too many trips, and no order waits while a spare trip could carry it" {
+test "a generated day keeps the rules of orders, nearness and trips" {
   var rng = random.new(u64(each(0..300)))
   trucks = List.filled_by(rng.below(4), _ => {
     sizes = List<Int>.filled_by(rng.below(5), _ => 1000 + rng.below(5000))
@@ -51,6 +42,14 @@ test "no truck makes too many trips, and no order waits while a spare trip could
   })
 
   plan = make(day_with(trucks), orders)
+  loads = plan.rounds.flat_map(round => round)
+  planned = loads.flat_map(trip => trip.orders()) + plan.waiting.map(left => left.order)
+  expect planned.sorted_by(order => order.id[..]) == orders.sorted_by(order => order.id[..])
+  for trip in loads {
+    east = trip.orders().map(order => (order.farm.location.longitude * 111.195).round())
+    expect east.all(a => east.all(b => a - b <= 10.0))
+  }
+
   for at, truck in trucks {
     expect plan.rounds[at].size <= truck.trips
     if plan.rounds[at].size == truck.trips { continue }

@@ -29,6 +29,16 @@ test "a truck with too many compartments to try every way is still filled" {
   expect fit(truck, orders) is some(owners) and Load.of(truck, orders, owners) is not none
 }
 
+test "a compartment that's too small for a kilogram carries nothing" {
+  expect fit(truck_of(9000, [1, 1, 1, 1]), [order_of(:pig, 1, 1), order_of(:pig, 1, 2)]) is none
+}
+
+test "the search gives up on a fit that doesn't exist, however many ways look close" {
+  // Every compartment holds an even weight, and the two odd minimums need all of the room.
+  truck = truck_of(50_000, List.filled(40, 400))
+  expect any_fit(truck, [order_of(:pig, 3999, 3999), order_of(:pig, 4001, 4001)]) is none
+}
+
 fn cost_of(truck: Truck, orders: [Order], owners: [Int?]) -> (Int, Int, Int)? {
   built = try Load.of(truck, orders, owners)
   cleaned = List.filled_by(owners.size, at => built.cleans_compartment(at)).count(yes => yes)

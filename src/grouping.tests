@@ -47,6 +47,18 @@ test "a truck makes no more trips than it has" {
   expect grouped([Truck { ..small(), trips: 0 }], orders) == ""
 }
 
+test "a truck's planned orders count as traces, and of equals, the one with fewer trips goes" {
+  trucks: List<Truck> = [Truck { ..small(), trips: 2 }, Truck { ..large(), trips: 2 }]
+  expect grouped(trucks, [pig(1, 0), pig(1, 50)]) == "0: [0], 1: [1]"
+  expect grouped(trucks, [order_of(:medicated, 1, 1), pig(1, 50), order_of(:dairy, 1, 1, 99)])
+    == "0: [0], 1: [1], 1: [2]"
+}
+
+test "an order joins a load even if a trip of its own would save a cleanout" {
+  orders: List<Order> = [order_of(:medicated, 1, 1), order_of(:broiler, 1, 1)]
+  expect grouped([large(), large()], orders) == "0: [0, 1]"
+}
+
 test "a truck that needs no cleaning is preferred" {
   dirty = Truck { ..small(), pipe_carried: ["medicated"] }
   expect grouped([dirty, large()], [order_of(:dairy, 1, 1)]) == "1: [0]"

@@ -31,6 +31,20 @@ test "the pipe is cleaned at the mill if that saves a cleanout on the road" {
   expect cleaned_before(found, ["medicated"], orders) == [true, false]
 }
 
+test "a farm is visited once, even if coming back would save a cleanout" {
+  layer = Feed { name: "layer", kg_per_m3: 500, never_after: ["medicated"] }
+  orders: List<Order> = [
+    Order {
+      ..order_of(:pig, 1, 1, 1),
+      feed: Feed { ..layer, name: "starter", never_after: ["layer", "medicated"] },
+    },
+    Order { ..order_of(:pig, 1, 1, 2), feed: layer },
+    order_of(:medicated, 1, 1, 1),
+  ]
+  expect cleaned_before([0, 1, 2], [], orders) == [false, false, false]
+  expect route([], orders)[1] != 1
+}
+
 test "a load with too many orders to try every way is still routed" {
   orders = List.filled_by(25, at => order_of(Kind.all[at % 4], 1, 1, at * 7 % 11, at * 5 % 13))
   expect route([], orders).sorted() == List<Int>.filled_by(25, at => at)

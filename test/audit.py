@@ -253,6 +253,28 @@ class Audit:
             self.waiting.append(order)
 
 
+def generate_odd(rng, order_count, truck_count):
+    """A day at the edges of what the files allow, with many ties."""
+    cooperative, orders = generate(rng, order_count, truck_count, most_compartments=5)
+    amounts = [1, 2, 3, 1_000, 1_001, 10**9]
+    cooperative["nearby_km"] = rng.choice([0, 1, 2**32 - 1])
+    for farm in cooperative["farms"]:
+        farm["location"] = {
+            "latitude": rng.choice([-90, 0, 48, 90]),
+            "longitude": rng.choice([-180, 0, 179.999, 180]),
+        }
+    for feed in cooperative["feeds"]:
+        feed["kg_per_m3"] = rng.choice(amounts)
+    for truck in cooperative["trucks"]:
+        truck.update(max_kg=rng.choice(amounts), trips=rng.choice([0, 1, 2, 2**32 - 1]))
+        del truck["compartments"][rng.randint(0, 8) :]
+        for compartment in truck["compartments"]:
+            compartment["litres"] = rng.choice(amounts)
+    for number, (farm, feed, _, _) in orders.items():
+        orders[number] = (farm, feed, *sorted(rng.choices(amounts, k=2)))
+    return cooperative, orders
+
+
 def audit_day(seed, **shape):
     cooperative, orders = generate(random.Random(seed), **shape)
     started = time.monotonic()
@@ -292,6 +314,10 @@ if __name__ == "__main__":
             check_the_audit(*day)
     audit_day(100, order_count=500, truck_count=30, most_compartments=10)
     audit_day(101, order_count=60, truck_count=2, most_compartments=30)
+    audit_day(102, order_count=1500, truck_count=80, most_compartments=10)
+    for seed in range(300):
+        day = generate_odd(random.Random(seed), order_count=12, truck_count=seed % 4)
+        Audit(*day).printout(plan(*day))
 
     # The searches run out of steps on these days.
     audit_day(18, order_count=100, truck_count=4, most_compartments=30)

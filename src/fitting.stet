@@ -51,7 +51,8 @@ fn fit_alone(truck: Truck, order: Order) -> List<Int?>? {
 
 // Improves on a known fit: the fewest cleanouts, then the most feed, then the fewest compartments.
 pub fn best_fit(truck: Truck, orders: [Order], known: [Int?]) -> List<Int?> {
-  claim if is_fit(truck, orders, known) { is_fit(truck, orders, result) }
+  proved require is_fit(truck, orders, known)
+  claim is_fit(truck, orders, result)
 
   search = Search.new(truck, orders, counts_cleanouts: true)
   var best = search.start()
@@ -65,13 +66,16 @@ pub fn best_fit(truck: Truck, orders: [Order], known: [Int?]) -> List<Int?> {
   }
 
   proof pigeonhole_in_range(search.bins, bin => bin.position, 0, search.bins.size)
-  prove if is_fit(truck, orders, known) { best.owners == known }
+  prove best.owners == known
+
+  // So `bound` accepts it, and this can't panic.
+  prove every at in 0..orders.size { orders[at].min_kg <= best.room_kg[at] }
   var best_cost = search.bound(best) else panic("the known fit carries every minimum")
 
   var stack: List<Partial> = [search.start()]
   for _ in 0..steps_for_best_fit {
     invariant every each in stack { search.is_consistent(each) }
-    invariant if is_fit(truck, orders, known) { is_fit(truck, orders, best.owners) }
+    invariant is_fit(truck, orders, best.owners)
 
     partial = stack.pop() else break
     cost = search.bound(partial) else continue

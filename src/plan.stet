@@ -24,6 +24,10 @@ pub data Plan { rounds: List<List<Load>>, waiting: List<Waiting> }
 pub fn make(day: Cooperative, orders: [Order]) -> Plan {
   claim result.rounds.size == day.trucks.size
   claim every at in 0..day.trucks.size { is_round_of(day.trucks[at], result.rounds[at]) }
+  claim every round in result.rounds {
+    every load in round { is_thrifty(load) }
+  }
+
   claim result.has_each_once(orders)
   claim every round in result.rounds {
     every load in round { has_only_nearby(load, day.nearby_km) }
@@ -106,7 +110,6 @@ spec fn Plan.serves_urgent_first(self, orders: [Order], trucks: [Truck]) -> Bool
 spec fn is_round_of(truck: Truck, loads: [Load]) -> Bool {
   (loads.size == 0 or loads[0].truck == truck)
     and every at in 1..loads.size { loads[at - 1].leaves(loads[at].truck) }
-    and every load in loads { is_thrifty(load) }
 }
 
 spec fn is_thrifty(load: Load) -> Bool {
@@ -123,10 +126,12 @@ fn load_round(mill: Location, truck: Truck, groups: [Group], orders: [Order]) ->
   proved require every group in groups { group.fits(truck, orders) }
   claim is_round_of(truck, result) and result.size == groups.size
   claim every at in 0..groups.size { carries(result[at], groups[at], orders) }
+  claim every load in result { is_thrifty(load) }
 
   var loads = List<Load>()
   for done, group in groups {
     invariant loads.size == done and is_round_of(truck, loads)
+    invariant every load in loads { is_thrifty(load) }
     invariant every at in 0..done {
       carries(loads[at], groups[at], orders) and has_same_room(loads[at].truck, truck)
     }

@@ -108,18 +108,12 @@ fn clean_late(carried: [Text], feeds: [Feed], cleans_at_mill: Bool) -> PipePlan 
   for at, feed in feeds {
     invariant cleaned_before.size == at and -1 <= latest < at
     invariant if latest >= 0 { cleaned_before[latest] }
-    invariant every since in 0..at {
-      if since > latest { not cleaned_before[since] }
-    }
 
-    invariant if cleans_at_mill and at > 0 { cleaned_before[0] }
     invariant every name: Text {
       traces.has(name)
         == ((latest < 0 and carried.has(name))
           or any since in 0..at { since >= latest and feeds[since].name == name })
     }
-
-    invariant keeps_apart(cleaned_before, carried, feeds[..at])
 
     // A safe plan has had as many cleanouts by the time of the latest one here.
     invariant every other: List<Bool> {
@@ -136,10 +130,6 @@ fn clean_late(carried: [Text], feeds: [Feed], cleans_at_mill: Bool) -> PipePlan 
     } by {
       prove is_cleaned_in(other, latest + 1, at + 1)
       counts_cleanout(other, latest + 1, at + 1)
-    }
-
-    prove every name in carried {
-      if latest < 0 { traces.has(name) }
     }
 
     prove every since in 0..at {

@@ -76,11 +76,6 @@ pub spec fn is_outranked(order: Int, orders: [Order], trucks: [Truck], groups: [
   0 <= order < orders.size and trips_able(orders[order], trucks) <= placed_before(order, groups)
 }
 
-pub proof fn keeps_rank(order: Int, before: [Group], after: [Group]) {
-  require every other in 0..order { places_of(other, before) <= places_of(other, after) }
-  claim placed_before(order, before) <= placed_before(order, after)
-}
-
 // Each trip that could carry the order is taken, and each trip has an order that's more urgent.
 pub proof fn outranked_in_turn(order: Int, orders: [Order], trucks: [Truck], groups: [Group]) {
   require 0 <= order < orders.size and has_no_spare_trip(orders[order], trucks, groups)
@@ -105,10 +100,6 @@ proof fn trips_add_up(truck_count: Int, groups: [Group]) {
   trucks = range_list(0, truck_count)
   prove every each in groups { trucks.sum(at => Int(each.truck == at)) == 1 } by {
     sum_differs_at(trucks, each.truck, at => Int(each.truck == at), _ => 0)
-  }
-
-  prove every at in trucks {
-    trips_of(at, groups) == groups.sum(each => Int(each.truck == at))
   }
 
   sum_by_rows_or_columns(

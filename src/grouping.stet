@@ -4,8 +4,8 @@ import ./cleanouts
 import ./cooperative { Cooperative, Farm, Truck }
 import ./fitting
 import ./group_rules {
-  Group, are_all_near, has_no_spare_trip, is_near, is_outranked, keeps_rank, keeps_to_trips,
-  outranked_in_turn, placed_before, places_of, trips_of,
+  Group, are_all_near, has_no_spare_trip, is_near, is_outranked, keeps_to_trips, outranked_in_turn,
+  placed_before, places_of, trips_of,
 }
 import ./orders { Order }
 import ./quantities { can_carry }
@@ -25,7 +25,7 @@ pub fn group(day: Cooperative, orders: [Order]) -> List<Group> {
     places_of(order, result) == 1 or has_no_spare_trip(orders[order], day.trucks, result)
   }
 
-  // Less urgent orders are never the only reason that an order waits.
+  // An order waits only if a more urgent one has a place for each trip that could carry it.
   claim every order in 0..orders.size {
     places_of(order, result) == 1 or is_outranked(order, orders, day.trucks, result)
   }
@@ -35,15 +35,10 @@ pub fn group(day: Cooperative, orders: [Order]) -> List<Group> {
 
   // Moving a group can free a truck for an order that was passed over, so go round again.
   loop {
-    invariant identical(board.trucks, day.trucks)
-      and identical(board.orders, orders)
-      and board.nearby_km == day.nearby_km
     invariant every order in waiting { 0 <= order < orders.size }
     invariant every order in 0..orders.size {
       places_of(order, board.groups) + waiting.count_of(order) == 1
     }
-
-    invariant board.is_in_turn(waiting)
 
     passed_over = board.offer_all(waiting)
     if passed_over.size == waiting.size { break }
@@ -52,11 +47,8 @@ pub fn group(day: Cooperative, orders: [Order]) -> List<Group> {
 
   spec unsorted = board.groups
   groups = board.groups.sorted_by(each => each.members.min() else panic("a group has an order"))
-  prove every order: Int { places_of(order, groups) == places_of(order, unsorted) }
   prove every order in 0..orders.size {
     placed_before(order, groups) >= placed_before(order, unsorted)
-  } by {
-    keeps_rank(order, unsorted, groups)
   }
 
   groups
@@ -107,7 +99,6 @@ fn Board.offer_all(edit self, waiting: [Int]) -> List<Int> {
 
   var passed_over = List<Int>()
   for done, order in waiting {
-    invariant @is_same_day(old self) and passed_over.size <= done
     invariant every other in passed_over { is_outranked(other, @orders, @trucks, @groups) }
     invariant every other: Int { places_of(other, @groups) >= places_of(other, old @groups) }
     invariant every other: Int {
@@ -119,25 +110,14 @@ fn Board.offer_all(edit self, waiting: [Int]) -> List<Int> {
       every other in passed_over { has_no_spare_trip(@orders[other], @trucks, @groups) }
     }
 
-    spec before = @groups
     if not (@place(order) or @make_room(order)) {
       prove is_outranked(order, @orders, @trucks, @groups) by {
         if (old @groups).size == 0 and waiting == range_list(0, @orders.size) {
-          prove every other: Int { other < order or waiting[..done].count_of(other) == 0 }
-          prove every other: Int { other < order or places_of(other, @groups) == 0 }
           outranked_in_turn(order, @orders, @trucks, @groups)
-        } else {
-          keeps_rank(order, old @groups, @groups)
         }
       }
 
       passed_over.push(order)
-    }
-
-    prove every other in passed_over {
-      placed_before(other, before) <= placed_before(other, @groups)
-    } by {
-      keeps_rank(other, before, @groups)
     }
   }
 
@@ -171,8 +151,6 @@ fn Board.make_room(edit self, order: Int) -> Bool {
   claim if result { @adds(old self, [order]) } else { identical(self, old self) }
 
   for at in 0..@groups.size {
-    invariant identical(self, old self)
-
     alone = @fit(@groups[at].truck, [order]) else continue
     before = copy @groups
     displaced = replace(edit @groups[at], alone)
@@ -188,9 +166,7 @@ fn Board.place_all(edit self, members: [Int]) -> Bool {
   claim @is_same_day(old self)
   claim if result { @adds(old self, members) }
 
-  for done, order in members {
-    invariant @adds(old self, members[..done])
-
+  for order in members {
     if not @place(order) { return false }
   }
 

@@ -4,8 +4,8 @@ part proofs/plan
 import ./cooperative { Cooperative, Truck }
 import ./fitting
 import ./group_rules {
-  Group, are_all_near, has_no_spare_trip, trips_of, is_near, is_outranked, placed_before, places_of,
-  trips_able,
+  Group, are_all_near, has_no_spare_trip, is_near, is_outranked, placed_before, places_of,
+  trips_able, trips_of,
 }
 import ./grouping
 import ./load { Load }
@@ -164,9 +164,7 @@ fn load_trip(mill: Location, truck: Truck, orders: [Order], known_fit: [Int?]) -
   prove is_permutation(in_turn, orders) by { reorders(orders, route) }
   load = Load.of(truck, in_turn, owners_in_turn) else panic("a group fits its truck")
   prove identical(load.orders(), in_turn)
-  improved = touch_up.improve(load)
-  prove identical(orders_on(improved), in_turn)
-  improved
+  touch_up.improve(load)
 }
 
 fn left_waiting(trucks: [Truck], groups: [Group], orders: [Order]) -> List<Waiting> {
@@ -178,15 +176,7 @@ fn left_waiting(trucks: [Truck], groups: [Group], orders: [Order]) -> List<Waiti
 
   var waiting = List<Waiting>()
   for at, order in orders {
-    invariant every left in waiting { left.has_true_reason(trucks) }
-    invariant identical(
-      waiting.map(left => left.order),
-      unplaced(at, groups).map(done => orders[done]),
-    )
-
-    prove groups.any(group => group.members.has(at)) == (places_of(at, groups) > 0) by {
-      is_placed(at, groups)
-    }
+    prove groups.any(group => group.members.has(at)) == (places_of(at, groups) > 0)
 
     if groups.any(group => group.members.has(at)) { continue }
     fits_alone = trucks.any(truck => fitting.any_fit(truck, orders[at..at + 1]) is not none)

@@ -87,9 +87,6 @@ pub proof fn reorders(orders: [Order], route: [Int]) {
   require is_permutation(route, range_list(0, orders.size))
   require every at in route { 0 <= at < orders.size }
   claim is_permutation(route.map(at => orders[at]), orders)
-
-  permutation_map(route, range_list(0, orders.size), at => orders[at])
-  prove identical(range_list(0, orders.size).map(at => orders[at]), orders)
 }
 
 // A fit doesn't depend on how its orders are numbered.

@@ -63,7 +63,6 @@ proof fn lists_each_once(route: [Int]) {
   claim is_permutation(route, range_list(0, route.size))
 
   pigeonhole_in_range(route, at => at, 0, route.size)
-  prove every at in 0..route.size { route.count_of(at) == 1 }
   prove every at in 0..route.size { range_list(0, route.size).count_of(at) == 1 }
 }
 

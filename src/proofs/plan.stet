@@ -87,9 +87,6 @@ proof fn round_adds_up(order: Order, round: [Load], groups: [Group], orders: [Or
 
   prove every turn in 0..round.size {
     orders_on(round[turn]).count_of(order) == copies(order, groups[turn].members, orders)
-  } by {
-    counts_copies(order, groups[turn].members, orders)
-    permutation_count_of(orders_on(round[turn]), groups[turn].members.map(at => orders[at]), order)
   }
 }
 
@@ -102,13 +99,6 @@ proof fn sum_by_trucks(truck_count: Int, groups: [Group], f: fn(Group) -> Int) {
     trucks.sum(at => if group.truck == at { f(group) } else { 0 }) == f(group)
   } by {
     sum_differs_at(trucks, group.truck, at => if group.truck == at { f(group) } else { 0 }, _ => 0)
-  }
-
-  prove every at in trucks {
-    groups_on(at, groups).sum(f)
-      == groups.sum(group => if group.truck == at { f(group) } else { 0 })
-  } by {
-    filter_sum(groups, group => group.truck == at, f)
   }
 
   sum_by_rows_or_columns(
@@ -149,7 +139,6 @@ proof fn positions_add_up(order: Order, groups: [Group], orders: [Order]) {
   flattens(0, order, groups, orders)
   prove copies(order, placed + left, orders) == copies(order, all, orders)
   counts_copies(order, all, orders)
-  prove identical(all.map(at => orders[at]), orders)
 }
 
 proof fn flattens(at: Int, order: Order, groups: [Group], orders: [Order]) {
@@ -164,17 +153,9 @@ proof fn counts_unplaced(at: Int, count: Int, groups: [Group]) {
   claim unplaced(count, groups).count_of(at) == Int(0 <= at < count and places_of(at, groups) == 0)
 }
 
-proof fn is_placed(at: Int, groups: [Group]) {
-  claim (places_of(at, groups) > 0) == any group in groups { group.members.has(at) }
-}
-
 proof fn has_copy(at: Int, groups: [Group], orders: [Order]) {
   require 0 <= at < orders.size
   claim places_of(at, groups) <= groups.sum(group => copies(orders[at], group.members, orders))
-
-  prove every group in groups {
-    group.members.count_of(at) <= copies(orders[at], group.members, orders)
-  }
 }
 
 proof fn stays_nearby(load: Load, group: Group, orders: [Order], nearby_km: u32) {

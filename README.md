@@ -33,22 +33,45 @@ urgent first.
 
 ## How sure it is
 
-**Proved** of every load in a plan (src/load.stet, src/cleanouts.stet and src/plan.stet):
+**Proved** of every load in a plan (src/load.stet, src/cleanouts.stet and src/touch_up.stet):
 - A compartment holds one order, so one feed for one farm, within its volume.
 - The load is within the truck's weight limit.
 - Each delivery is within its agreed range.
 - A forbidden sequence never shares a compartment or the pipe without a cleanout between, even with
-  other feeds or trips between the two.
+  other feeds or trips between the two. The traces afterward are just the feeds since each cleanout.
+- The pipe gets the fewest cleanouts that the load's unloading order allows, and then the fewest on
+  the road.
+- A compartment is cleaned only for a forbidden feed, and only if the order's minimum wouldn't fit
+  in its other compartments and the clean empty ones.
+- An order gets less than its maximum only if the truck is at its weight limit, or the order's
+  compartments are full and no clean empty one has room for it.
 
-**Checked on every run,** before anything is printed: each order is on one load or waiting, the farms
-on a load are near each other, and the truck and compartments that the search chose can carry every
-order's minimum.
+**Proved** of the plan as a whole (src/plan.stet and src/grouping.stet):
+- Each order is on one load or waiting, and never both.
+- Every two farms on a load are within `nearby_km`, as src/location.stet measures it.
+- A truck keeps to its number of trips.
+- No order waits while a spare trip could carry it. One is called too large just when no truck could
+  carry it alone.
+- An order waits only if, for each trip that could carry it, a more urgent order is loaded. No step
+  of the planner takes an order's place away without giving it another.
+
+**Where the proofs stop.** They start from the files as they were read, and end at the plan, before
+it's printed. They cover the runs that finish. The searches are proved to give a route and
+compartments from which a load can be built, but the program isn't proved never to crash or always
+to end: indexes and overflow are still checked as it runs.
 
 **Only tested:**
-- Reading the files, measuring distances and printing the plan. test/audit.py checks the printed
-  tickets against all the rules above, on generated days of up to 500 orders.
-- That a truck keeps to its number of trips, and no order waits while a spare trip could carry it.
+- Reading the files and printing the plan. test/audit.py shares no code with the program. It checks
+  every number and instruction in the printout, on generated days of up to 1,500 orders and on days
+  at the limits of what the files allow.
+- That distances are right and the same both ways, against other formulas.
+- That orders are combined when they can be, which load and truck each one prefers, and that a truck
+  makes its most urgent load first.
+- How a shortage of weight is shared, that an order's compartments are filled to the same level, and
+  that a trip visits each farm once.
 - That a load gets its best compartments and unloading order, by trying every way on small loads.
 
 The plan as a whole isn't always the best possible. Orders are grouped one at a time, and on a truck
 with many compartments the searches settle for what they've found after a fixed number of steps.
+Another unloading order, or a swap of compartments between orders, may then save a cleanout or carry
+more.

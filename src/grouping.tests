@@ -5,6 +5,11 @@ fn grouped(trucks: List<Truck>, orders: List<Order>) -> Text {
   group(day_with(trucks), orders).map(each => "{each.truck}: {each.members.sorted()}").join(", ")
 }
 
+fn waiting_of(trucks: List<Truck>, orders: [Order]) -> List<Int> {
+  placed = group(day_with(trucks), orders).flat_map(each => each.members)
+  List<Int>.filled_by(orders.size, at => at).filter(at => not placed.has(at))
+}
+
 fn small() -> Truck { truck_of(3000, [3000, 3000]) }
 fn large() -> Truck { truck_of(9000, [6000, 6000, 6000]) }
 fn pig(kg: Int, east: Int) -> Order { order_of(:pig, kg, kg, east) }
@@ -39,6 +44,22 @@ test "small orders give up the only truck that a large one fits" {
 
 test "an urgent order isn't left behind for a later one" {
   expect grouped([large()], [pig(100, 0), pig(9000, 0), pig(100, 0)]) == "0: [0, 2]"
+}
+
+test "a trip that's freed goes to a waiting order before a less urgent one" {
+  trucks: List<Truck> = [
+    truck_of(6000, [3000, 3000, 3000, 3000]),
+    truck_of(24_000, [12_000, 12_000, 12_000, 12_000]),
+    truck_of(6000, [12_000]),
+    truck_of(6000, [6000, 6000]),
+  ]
+  first: List<Order> = [pig(4000, 16), pig(2000, 8), pig(17_000, 8), pig(1000, 24), pig(3000, 16)]
+  orders = first + [pig(2000, 0), pig(1000, 32), pig(1000, 24), pig(3000, 24)]
+
+  // Order 6 has no place until the loads are moved about for order 7.
+  expect waiting_of(trucks, orders[..7]) == [6]
+  expect waiting_of(trucks, orders[..8]) == []
+  expect waiting_of(trucks, orders) == [8]
 }
 
 test "a truck makes no more trips than it has" {

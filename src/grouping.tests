@@ -1,3 +1,4 @@
+import random
 import ./samples { day_with, order_of, truck_of }
 
 // Shows each group as its truck and its orders.
@@ -60,6 +61,25 @@ test "a trip that's freed goes to a waiting order before a less urgent one" {
   expect waiting_of(trucks, orders[..7]) == [6]
   expect waiting_of(trucks, orders[..8]) == []
   expect waiting_of(trucks, orders) == [8]
+}
+
+test "an order that's added at the bottom of the list never makes an earlier one wait" {
+  var rng = random.new(u64(each(0..200)))
+  trucks = List.filled_by(4 + rng.below(4), _ => {
+    sizes = List<Int>.filled_by(2 + rng.below(4), _ => 2000 + rng.below(8000))
+    Truck { ..truck_of(5000 + rng.below(15_000), sizes), trips: u32(1 + rng.below(2)) }
+  })
+
+  orders = List.filled_by(40, _ => {
+    pig(500 + rng.below([2000, 6000, 15_000][rng.below(3)]), rng.below(50))
+  })
+
+  var before = List<Int>()
+  for added in 0..orders.size {
+    after = waiting_of(trucks, orders[..added + 1])
+    expect after.all(order => order == added or before.has(order))
+    before = after
+  }
 }
 
 test "a truck makes no more trips than it has" {

@@ -1,10 +1,6 @@
 # Notes
 
 ## Open questions
-- **Should a waiting order get the first claim on room that's freed later?** We say no. An order
-  with no place at its turn is tried again only after all the others have had theirs. So, rarely,
-  moving loads about for one order frees room that a less urgent order then takes. Trying again
-  after every move took about 45% longer on a day of 1,500 orders, and loaded no more of them.
 - **Does another feed in between count as a cleanout?** We say no, which is the safer reading. If C
   may not follow A, then A, B, C needs a cleanout too. So a compartment or a pipe remembers every
   feed since its last cleanout, and not just the latest.
@@ -24,11 +20,12 @@
 6. Only farms that are near each other share a load.
 7. A truck makes no more trips than it has, and no order waits while a spare trip could carry it.
 8. An order that has a place may be moved to another load for a later order, but is never left
-   waiting for it.
+   waiting for it. So adding an order at the bottom of the list never makes an earlier one wait.
 9. No cleanout on a ticket can be skipped, and an order gets as much as fits without another one.
 
 ## Other rules
-- Orders are placed as they're listed.
+- Orders are placed as they're listed. When loads are moved about for one, the orders that wait are
+  offered the room that's freed before any later order is.
 - A waiting order that fits only a truck with no trips today has "no room", and isn't "too large".
 - An order joins the closest load that can take it before it gets a trip of its own, even if that
   costs a cleanout.

@@ -31,18 +31,25 @@ pub fn group(day: Cooperative, orders: [Order]) -> List<Group> {
   }
 
   var board = Board { trucks: day.trucks, orders, nearby_km: day.nearby_km, groups: [] }
-  var waiting = List<Int>.filled_by(orders.size, at => at)
-
-  // Moving a group can free a truck for an order that was passed over, so go round again.
-  loop {
-    invariant every order in waiting { 0 <= order < orders.size }
-    invariant every order in 0..orders.size {
-      places_of(order, board.groups) + waiting.count_of(order) == 1
+  var waiting = List<Int>()
+  for order in 0..orders.size {
+    invariant every other: Int {
+      places_of(other, board.groups) + waiting.count_of(other) == Int(0 <= other < order)
     }
 
-    passed_over = board.offer_all(waiting)
-    if passed_over.size == waiting.size { break }
-    waiting = passed_over
+    invariant every other in waiting { is_outranked(other, orders, day.trucks, board.groups) }
+
+    // No order has its turn while a spare trip could carry a more urgent one.
+    invariant every other in waiting { has_no_spare_trip(orders[other], day.trucks, board.groups) }
+
+    match board.offer(order) {
+      :refused => {
+        proof outranked_in_turn(order, orders, day.trucks, board.groups)
+        waiting.push(order)
+      }
+      :added => {}
+      :added_by_moving => waiting = board.offer_again(waiting)
+    }
   }
 
   spec unsorted = board.groups
@@ -76,72 +83,83 @@ spec fn Board.is_same_day(self, other: Board) -> Bool {
     and @nearby_km == other.nearby_km
 }
 
-// Either no order has had its turn yet, or each of these has had one and was outranked.
-spec fn Board.is_in_turn(self, waiting: [Int]) -> Bool {
-  (@groups.size == 0 and waiting == range_list(0, @orders.size))
-    or every order in waiting { is_outranked(order, @orders, @trucks, @groups) }
+// How an order got its place. Moving other orders for it can free room for those that wait.
+type Placement = refused | added | added_by_moving
+
+// What's true of a board that was offered an order, given how it was `earlier`.
+spec fn Board.answers(self, earlier: Board, order: Int, placement: Placement) -> Bool {
+  match placement {
+    :refused => identical(self, earlier)
+      and @orders.get(order) is some(refused)
+      and has_no_spare_trip(refused, @trucks, @groups)
+    :added => @adds(earlier, [order])
+      and every truck: Int { trips_of(truck, @groups) >= trips_of(truck, earlier.groups) }
+    :added_by_moving => @adds(earlier, [order])
+  }
 }
 
-// Finds a place for each of these orders in turn, and returns those that got none.
-fn Board.offer_all(edit self, waiting: [Int]) -> List<Int> {
+fn Board.offer(edit self, order: Int) -> Placement {
+  proved require 0 <= order < @orders.size
+  claim @answers(old self, order, result)
+
+  placement = @place(order)
+  if placement is :refused and @make_room(order) { :added_by_moving } else { placement }
+}
+
+// Gives the room that a move has freed to the orders that wait, and returns those that still do.
+// Each one that gets a place may free more, so the most urgent is then asked again.
+fn Board.offer_again(edit self, waiting: [Int]) -> List<Int> {
   proved require every order in waiting { 0 <= order < @orders.size }
-  proved require @is_in_turn(waiting)
   claim @is_same_day(old self)
-  claim every order in result { is_outranked(order, @orders, @trucks, @groups) }
+  claim every order in result {
+    waiting.has(order) and has_no_spare_trip(@orders[order], @trucks, @groups)
+  }
+
   claim every order: Int {
     places_of(order, @groups) + result.count_of(order)
       == places_of(order, old @groups) + waiting.count_of(order)
   }
 
-  claim if result.size == waiting.size {
-    every order in result { has_no_spare_trip(@orders[order], @trucks, @groups) }
-  }
-
-  var passed_over = List<Int>()
-  for done, order in waiting {
-    invariant every other in passed_over { is_outranked(other, @orders, @trucks, @groups) }
-    invariant every other: Int { places_of(other, @groups) >= places_of(other, old @groups) }
-    invariant every other: Int {
-      places_of(other, @groups) + passed_over.count_of(other)
-        == places_of(other, old @groups) + waiting[..done].count_of(other)
+  var left = copy waiting, at = 0
+  while at < left.size {
+    invariant @is_same_day(old self) and 0 <= at <= left.size
+    invariant every order in left { waiting.has(order) }
+    invariant every done in 0..at { has_no_spare_trip(@orders[left[done]], @trucks, @groups) }
+    invariant every order: Int { places_of(order, @groups) >= places_of(order, old @groups) }
+    invariant every order: Int {
+      places_of(order, @groups) + left.count_of(order)
+        == places_of(order, old @groups) + waiting.count_of(order)
     }
 
-    invariant if passed_over.size == done {
-      every other in passed_over { has_no_spare_trip(@orders[other], @trucks, @groups) }
-    }
-
-    if not (@place(order) or @make_room(order)) {
-      prove is_outranked(order, @orders, @trucks, @groups) by {
-        if (old @groups).size == 0 and waiting == range_list(0, @orders.size) {
-          outranked_in_turn(order, @orders, @trucks, @groups)
-        }
-      }
-
-      passed_over.push(order)
+    if @offer(left[at]) is :refused {
+      at += 1
+    } else {
+      _ = left.remove(at)
+      at = 0
     }
   }
 
-  passed_over
+  left
 }
 
 // Adds an order to the nearest group that can take it, on another truck if need be, or else starts
-// a new group. Returns false if neither is possible.
-fn Board.place(edit self, order: Int) -> Bool {
+// a new group.
+fn Board.place(edit self, order: Int) -> Placement {
   proved require 0 <= order < @orders.size
-  claim if result { @adds(old self, [order]) } else { identical(self, old self) }
-  claim result or has_no_spare_trip(@orders[order], @trucks, @groups)
+  claim @answers(old self, order, result)
 
   for at in @groups_near(order) {
     members = @groups[at].members + [order]
-    if (@fit(@groups[at].truck, members) else @fit_spare_trip(members)) is some(larger) {
+    truck = @groups[at].truck
+    if (@fit(truck, members) else @fit_spare_trip(members)) is some(larger) {
       @groups[at] = larger
-      return true
+      return if @groups[at].truck == truck { :added } else { :added_by_moving }
     }
   }
 
-  alone = @fit_spare_trip([order]) else return false
+  alone = @fit_spare_trip([order]) else return :refused
   @groups.push(alone)
-  true
+  :added
 }
 
 // Gives an order the trip of a group whose orders can all be placed again. Without this, small
@@ -167,7 +185,7 @@ fn Board.place_all(edit self, members: [Int]) -> Bool {
   claim if result { @adds(old self, members) }
 
   for order in members {
-    if not @place(order) { return false }
+    if @place(order) is :refused { return false }
   }
 
   true

@@ -17,6 +17,22 @@ test "the pipe is cleaned at the mill on a route that's too long to search" {
   expect cleaned_before == [true] + List.filled(12, false)
 }
 
+test "an order doesn't wait while a truck with twelve compartments has room for it" {
+  sizes: List<Int> = [1600, 1600, 2000, 2500, 2600, 3000, 3200, 3300, 3400, 3500, 4200, 4300]
+  orders: List<Order> = [
+    order_of(:pig, 1300, 1800),
+    order_of(:dairy, 2000, 2500),
+    order_of(:pig, 1200, 1700),
+    order_of(:dairy, 3600, 4100),
+    order_of(:dairy, 2400, 2900),
+    order_of(:pig, 3600, 4100),
+    order_of(:pig, 4000, 4500),
+  ]
+  truck = truck_of(26_000, sizes)
+  expect Load.of(truck, orders, [4, 3, 6, 2, 4, 5, 6, 0, 6, 1, 5, 3]) is not none
+  expect make(day_with([truck]), orders).waiting.map(left => left.order.id) == []
+}
+
 test "a waiting order says whether any truck could carry it" {
   orders: List<Order> = [
     order_of(:pig, 2000, 2000),

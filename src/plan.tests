@@ -33,6 +33,38 @@ test "an order doesn't wait while a truck with twelve compartments has room for 
   expect make(day_with([truck]), orders).waiting.map(left => left.order.id) == []
 }
 
+// Works backward from a way to give out 10 to 16 compartments, to orders that only just fit it.
+fn known_load(seed: Int) -> Load {
+  var rng = random.new(u64(seed))
+  truck = truck_of(90_000, List.filled_by(10 + rng.below(7), _ => 1500 + 100 * rng.below(30)))
+  count = 3 + rng.below(truck.compartments.size - 2)
+  var owners = List<Int?>.filled_by(truck.compartments.size, at => if at < count {
+    at
+  } else {
+    rng.below(count)
+  })
+
+  rng.shuffle(edit owners)
+
+  orders = List.filled_by(count, owner => {
+    kind = Kind.all[rng.below(4)]
+    var room_kg = 0
+    for at, compartment in truck.compartments {
+      if owners[at] == owner { room_kg += compartment.litres * kind.feed().kg_per_m3 / 1000 }
+    }
+
+    min_kg = room_kg - rng.below(2) * rng.below(300)
+    order_of(kind, min_kg, min_kg + rng.below(500))
+  })
+
+  Load.of(truck, orders, owners) else panic("the orders were made to fit")
+}
+
+test "orders that are known to fit one truck are all loaded" {
+  known = known_load(each(0..60))
+  expect make(day_with([known.truck]), known.orders()).waiting.is_empty()
+}
+
 test "a waiting order says whether any truck could carry it" {
   orders: List<Order> = [
     order_of(:pig, 2000, 2000),

@@ -26,6 +26,7 @@
 ## Other rules
 - Orders are placed as they're listed. When loads are moved about for one, the orders that wait are
   offered the room that's freed before any later order is.
+- On a truck of up to 16 compartments, a load takes an order whenever there's a way to fit it.
 - A waiting order that fits only a truck with no trips today has "no room", and isn't "too large".
 - An order joins the closest load that can take it before it gets a trip of its own, even if that
   costs a cleanout.

@@ -2,10 +2,11 @@
 // each compartment: a position in `orders`, or none if it stays empty.
 import ./cleanouts
 import ./cooperative { Feed, Truck }
+import ./exact_fit
 import ./orders { Order }
-import ./quantities { can_carry, capacity_kg, is_fit, room_for, room_in }
+import ./quantities { adds_room, can_carry, capacity_kg, is_fit, room_for, room_in }
 
-// The number of ways is exponential, so a search settles for what it has after this many steps.
+// The number of ways is exponential, so a search stops after this many steps.
 // Looking for any fit gets fewer, since the planner does that for many loads that it never makes.
 const steps_for_any_fit = 20_000
 const steps_for_best_fit = 200_000
@@ -31,7 +32,9 @@ pub fn any_fit(truck: Truck, orders: [Order]) -> List<Int?>? {
     stack.append(search.branches(partial))
   }
 
-  none
+  // Running out of steps doesn't show that there's no fit.
+  if truck.compartments.size > exact_fit.most_compartments { return none }
+  exact_fit.find(truck, orders)
 }
 
 // One order needs no search, since it can have every compartment.
@@ -190,13 +193,6 @@ fn Search.decide(self, take partial: Partial, owner: Int?) -> Partial {
   }
 
   partial
-}
-
-proof fn adds_room(owner: Int, feed: Feed, truck: Truck, owners: [Int?], at: Int, taker: Int) {
-  require 0 <= at < owners.size and owners[at] is none
-  claim room_for(owner, feed, truck, owners.with_item_at(at, taker))
-    == room_for(owner, feed, truck, owners)
-      + if owner == taker { room_in(truck, at, feed) } else { 0 }
 }
 
 // The ways to decide the next bin. The likeliest comes last, so that a stack tries it first: an

@@ -65,6 +65,10 @@ test "the search does as well as trying every way" {
   })
 
   least = least_cost_of_all_ways(truck, orders, [])
+  if orders.sum(order => order.min_kg) <= truck.max_kg {
+    expect (exact_fit.find(truck, orders) is none) == (least is none)
+  }
+
   match fit(truck, orders) {
     some(owners) => expect least is not none and cost_of(truck, orders, owners) == least
     none => expect least is none

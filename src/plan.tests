@@ -65,6 +65,35 @@ test "orders that are known to fit one truck are all loaded" {
   expect make(day_with([known.truck]), known.orders()).waiting.is_empty()
 }
 
+fn compartments_cleaned(load: Load) -> Int {
+  List.filled_by(load.truck.compartments.size, at => load.cleans_compartment(at)).count(yes => yes)
+}
+
+test "no compartment is cleaned when the orders could swap compartments instead" {
+  sizes: List<Int> = [2000, 2500, 3000, 3500, 4500, 4500, 5000, 5000, 5000, 5000, 5500, 5500]
+  var truck = truck_of(26_000, sizes)
+  for at in [0, 1, 5, 8, 9] { truck.compartments[at].carried = ["broiler"] }
+  truck.compartments[2].carried = ["medicated"]
+  wanted: List<(Kind, Int)> = [
+    (:dairy, 2500),
+    (:broiler, 1000),
+    (:broiler, 1500),
+    (:broiler, 2500),
+    (:pig, 1500),
+    (:dairy, 1000),
+    (:dairy, 2000),
+    (:pig, 2500),
+    (:dairy, 1000),
+    (:broiler, 2000),
+    (:dairy, 1000),
+    (:dairy, 1000),
+  ]
+  load =
+    make(day_with([truck]), wanted.map(((kind, kg)) => order_of(kind, kg, kg + 500))).rounds[0][0]
+  expect load.deliveries.size == 12
+  expect compartments_cleaned(load) == 0
+}
+
 test "a waiting order says whether any truck could carry it" {
   orders: List<Order> = [
     order_of(:pig, 2000, 2000),

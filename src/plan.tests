@@ -33,10 +33,11 @@ test "an order doesn't wait while a truck with twelve compartments has room for 
   expect make(day_with([truck]), orders).waiting.map(left => left.order.id) == []
 }
 
-// Works backward from a way to give out 10 to 16 compartments, to orders that only just fit it.
-fn known_load(seed: Int) -> Load {
+// Works backward from a way to give out 10 to 16 compartments, to orders that fit it. Each
+// order's minimum leaves less than `slack_kg` of its room unused.
+fn known_load(seed: Int, slack_kg: Int) -> Load {
   var rng = random.new(u64(seed))
-  truck = truck_of(90_000, List.filled_by(10 + rng.below(7), _ => 1500 + 100 * rng.below(30)))
+  var truck = truck_of(90_000, List.filled_by(10 + rng.below(7), _ => 1500 + 100 * rng.below(30)))
   count = 3 + rng.below(truck.compartments.size - 2)
   var owners = List<Int?>.filled_by(truck.compartments.size, at => if at < count {
     at
@@ -53,20 +54,33 @@ fn known_load(seed: Int) -> Load {
       if owners[at] == owner { room_kg += compartment.litres * kind.feed().kg_per_m3 / 1000 }
     }
 
-    min_kg = room_kg - rng.below(2) * rng.below(300)
+    min_kg = room_kg - rng.below(2) * rng.below(min(slack_kg, room_kg))
     order_of(kind, min_kg, min_kg + rng.below(500))
   })
+
+  // Most traces suit the order that gets the compartment, and may not suit the others.
+  for at, owner in owners {
+    trace = Kind.all[rng.below(4)].name
+    is_forbidden = owner is some(order) and orders[order].feed.never_after.has(trace)
+    if not is_forbidden or rng.below(4) == 0 { truck.compartments[at].carried = [trace] }
+  }
 
   Load.of(truck, orders, owners) else panic("the orders were made to fit")
 }
 
 test "orders that are known to fit one truck are all loaded" {
-  known = known_load(each(0..60))
+  known = known_load(each(0..60), slack_kg: 300)
   expect make(day_with([known.truck]), known.orders()).waiting.is_empty()
 }
 
 fn compartments_cleaned(load: Load) -> Int {
   List.filled_by(load.truck.compartments.size, at => load.cleans_compartment(at)).count(yes => yes)
+}
+
+test "no more compartments are cleaned than in a load that's known to work" {
+  known = known_load(each(0..60), slack_kg: 3000)
+  load = make(day_with([known.truck]), known.orders()).rounds[0][0]
+  expect compartments_cleaned(load) <= compartments_cleaned(known)
 }
 
 test "no compartment is cleaned when the orders could swap compartments instead" {

@@ -33,6 +33,7 @@
 - A new load prefers the truck with the fewest traces that its feeds may not follow, then the one
   with the fewest trips so far, and then the smallest. A truck makes its most urgent load first.
 - Compartments are chosen for the fewest cleanouts, then the most feed, then the fewest compartments.
+  On a truck of up to 16 compartments, no way to fit the load has fewer cleanouts.
 - Two orders never share a compartment, even if they're for the same farm and feed.
 - When weight is short, each order gets its minimum, and the rest is shared in proportion to how much
   more each could take. An order's compartments are filled to the same level.

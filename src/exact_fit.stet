@@ -1,6 +1,8 @@
-// Settles what the search in fitting.stet leaves open when it runs out of steps. It serves the
-// orders one after another, each up to its minimum. Of all the ways to use a set of compartments,
-// only the one that gets furthest matters, so it tries each set once and misses nothing.
+// Settles what the search in fitting.stet may leave open: whether orders fit, and with how few
+// cleanouts. It serves the orders one after another, each up to its minimum. Of all the ways to use
+// a set of compartments with as many cleanouts, only the one that gets furthest matters. So it
+// tries each of those once, and misses nothing.
+import ./cleanouts
 import ./cooperative { Truck }
 import ./orders { Order }
 import ./quantities { adds_room, capacity_kg, is_fit, room_for, room_in }
@@ -24,15 +26,17 @@ spec fn Deal.is_consistent(self, truck: Truck, orders: [Order]) -> Bool {
     }
 }
 
-// Finds a way to carry every order's minimum, if there is one.
-pub fn find(truck: Truck, orders: [Order]) -> List<Int?>? {
+// Finds a way to carry every order's minimum, if there is one. Given `max_cleanouts`, it finds the
+// way with the fewest, or none if that has more.
+pub fn find(truck: Truck, orders: [Order], max_cleanouts: Int? = none) -> List<Int?>? {
   proved require truck.compartments.size <= most_compartments
   proved require orders.sum(order => order.min_kg) <= truck.max_kg
   claim if result is some(owners) { is_fit(truck, orders, owners) }
 
-  // A deal's position has a bit for each compartment that it has given out.
+  // A deal's position has a bit for each compartment that it has given out, and above those, its
+  // number of cleanouts. So the first deal to serve every order has the fewest.
   count = truck.compartments.size
-  var deals = List<Deal?>.filled(1 << count, none)
+  var deals = List<Deal?>.filled(((max_cleanouts else 0) + 1) << count, none)
   deals[0] = Deal { owners: List.filled(count, none), progress: Progress { served: 0, room_kg: 0 } }
   for position in 0..deals.size {
     invariant every each in deals {
@@ -49,7 +53,10 @@ pub fn find(truck: Truck, orders: [Order]) -> List<Int?>? {
 
       if deal.owners[at] is not none { continue }
       progress = deal.progress.after(capacity_kg(compartment, order.feed), order)
-      next = position + (1 << at)
+      is_cleaned =
+        max_cleanouts is not none and cleanouts.is_needed(compartment.carried, order.feed)
+      next = position + (1 << at) + (Int(is_cleaned) << count)
+      if next >= deals.size { continue }
       if deals[next] is some(rival) and rival.progress >= progress { continue }
       deals[next] = deal.give(at, truck, orders)
     }
@@ -64,7 +71,7 @@ fn Progress.after(self, more_kg: Int, order: Order) -> Progress {
   Progress { served: @served + 1, room_kg: 0 }
 }
 
-// Whether the compartments that are left are enough, in volume and in number. Most deals stop here.
+// Whether the compartments that are left are enough, in volume and in number.
 fn Deal.may_finish(self, truck: Truck, orders: [Order]) -> Bool {
   var litres_left = 0, count_left = 0, largest = 1
   for at, compartment in truck.compartments {

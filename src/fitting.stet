@@ -57,6 +57,20 @@ pub fn best_fit(truck: Truck, orders: [Order], known: [Int?]) -> List<Int?> {
   proved require is_fit(truck, orders, known)
   claim is_fit(truck, orders, result)
 
+  best = improve(truck, orders, known)
+  if best.cleanouts == 0 or truck.compartments.size > exact_fit.most_compartments {
+    return best.owners
+  }
+
+  // The search may have run out of steps before it came to the fewest cleanouts.
+  cleaner = exact_fit.find(truck, orders, max_cleanouts: best.cleanouts - 1) else return best.owners
+  improve(truck, orders, cleaner).owners
+}
+
+fn improve(truck: Truck, orders: [Order], known: [Int?]) -> Partial {
+  proved require is_fit(truck, orders, known)
+  claim is_fit(truck, orders, result.owners)
+
   search = Search.new(truck, orders, counts_cleanouts: true)
   var best = search.start()
   for at, bin in search.bins {
@@ -91,7 +105,7 @@ pub fn best_fit(truck: Truck, orders: [Order], known: [Int?]) -> List<Int?> {
     }
   }
 
-  best.owners
+  best
 }
 
 // Compared field by field, and less is better.

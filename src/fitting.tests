@@ -67,6 +67,12 @@ test "the search does as well as trying every way" {
   least = least_cost_of_all_ways(truck, orders, [])
   if orders.sum(order => order.min_kg) <= truck.max_kg {
     expect (exact_fit.find(truck, orders) is none) == (least is none)
+    for limit in 0..=truck.compartments.size {
+      match exact_fit.find(truck, orders, max_cleanouts: limit) {
+        some(owners) => expect cost_of(truck, orders, owners)?.0 == least?.0
+        none => expect least is none or (least is some(cost) and cost.0 > limit)
+      }
+    }
   }
 
   match fit(truck, orders) {

@@ -17,6 +17,24 @@ test "the pipe is cleaned at the mill on a route that's too long to search" {
   expect cleaned_before == [true] + List.filled(12, false)
 }
 
+test "the pipe isn't cleaned on a route of ten farms when the dairy feed could go first" {
+  stops: List<(Kind, Int, Int)> = [
+    (:dairy, 6, 0),
+    (:pig, 6, 4),
+    (:medicated, 1, 1),
+    (:medicated, 4, 0),
+    (:dairy, 2, 5),
+    (:pig, 7, 2),
+    (:medicated, 3, 1),
+    (:medicated, 4, 1),
+    (:dairy, 4, 2),
+    (:medicated, 3, 6),
+  ]
+  orders = stops.map(((kind, east, north)) => order_of(kind, 1000, 1000, east, north))
+  load = make(day_with([truck_of(26_000, List.filled(10, 3000))]), orders).rounds[0][0]
+  expect load.pipe.cleaned_before == List.filled(10, false)
+}
+
 test "an order doesn't wait while a truck with twelve compartments has room for it" {
   sizes: List<Int> = [1600, 1600, 2000, 2500, 2600, 3000, 3200, 3300, 3400, 3500, 4200, 4300]
   orders: List<Order> = [

@@ -88,3 +88,29 @@ test "the search does as well as trying every route" {
   expect found.sorted() == List<Int>.filled_by(orders.size, at => at)
   expect cost_of(found, carried, orders) == least
 }
+
+test "a long route needs no more cleaning than one that's known to work" {
+  var rng = random.new(u64(each(0..40)))
+  count = 9 + rng.below(8)
+  cleaned_at = List.filled_by(rng.below(3), _ => rng.below(count))
+
+  // A feed may follow those since the last cleanout, and perhaps no others. The pipe has feed -1.
+  var orders = List<Order>(), since = -1, east = 17
+  for at in 0..count {
+    if cleaned_at.has(at) { since = at }
+    others = List<Int>
+      .filled_by(count + 1, other => other - 1)
+      .filter(other => other < since or other > at)
+    never_after = others.filter_map(other => if rng.below(8) == 0 { "feed {other}" } else { none })
+    if rng.below(5) > 0 { east = at * 7 % 17 }
+    feed = Feed { name: "feed {at}", kg_per_m3: 500, never_after }
+    orders.push(Order { ..order_of(:pig, 1, 1, east, east * east % 7), feed })
+  }
+
+  carried: List<Text> = ["feed -1"]
+  known = cost_of(List<Int>.filled_by(count, at => at), carried, orders)
+    else panic("a farm is visited once")
+  rng.shuffle(edit orders)
+  expect cost_of(route(carried, orders), carried, orders) is some(found)
+    and (found.0, found.1) <= (known.0, known.1)
+}

@@ -38,7 +38,8 @@
 - When weight is short, each order gets its minimum, and the rest is shared in proportion to how much
   more each could take. An order's compartments are filled to the same level.
 - The unloading order has the fewest pipe cleanouts, then the fewest on the road, then the shortest
-  round trip. A trip visits each farm once, and compartments can be emptied in any order.
+  round trip. A trip visits each farm once, and compartments can be emptied in any order. On a load
+  of up to 16 orders, no such unloading order has fewer cleanouts.
 - A rule goes one way: if dairy may not follow broiler, broiler may still follow dairy.
 - Names of feeds and farms have to match exactly. An unknown or repeated name stops the run.
 - Weights, volumes and densities are whole numbers from 1 to a billion. Capacity is rounded down.

@@ -2,24 +2,28 @@
 import ./cleanouts
 import ./location { Location }
 import ./orders { Order }
+import ./pipe_outlook { Outlook }
 
 // The search settles for what it has after this many steps, which covers every way to unload
-// eight orders.
+// eight orders. It tries the routes with the fewest cleanouts first, so on a load that's small
+// enough for an Outlook, running out of steps only costs distance.
 const max_steps = 250_000
 
 // Compared field by field, and less is better. A cleanout is easier at the mill than on the road.
 data Cost { cleanouts: Int = 0, cleanouts_on_road: Int = 0, metres: Int = 0 }
 Cost is Ordered
 
-// The start of a route, with what it leaves in the pipe.
-data Partial { route: List<Int>, traces: List<Text>, cost: Cost }
+// The start of a route, with what it leaves in the pipe and the least cleaning that's still to
+// come.
+data Partial { route: List<Int>, traces: List<Text>, cost: Cost, cleanouts_due: Int = 0 }
 
 // Finds the route with the fewest pipe cleanouts, and of those, the shortest round trip. A route
 // holds positions in `orders`.
 pub fn best_route(mill: Location, pipe_carried: [Text], orders: [Order]) -> List<Int> {
   claim is_permutation(result, range_list(0, orders.size))
 
-  var stack: List<Partial> = [start(pipe_carried, true), start(pipe_carried, false)]
+  var outlook = Outlook.new(orders)
+  var stack = best_last([start(pipe_carried, false), start(pipe_carried, true)], edit outlook)
   var best: Partial? = none
   for step in 0..max_steps + orders.size {
     invariant every each in stack { each.repeats_none(orders) }
@@ -34,17 +38,15 @@ pub fn best_route(mill: Location, pipe_carried: [Text], orders: [Order]) -> List
 
     // Going straight home is the least that's left to drive.
     home = partial.location(mill, orders).metres_to(mill)
-    cost = Cost { ..partial.cost, metres: partial.cost.metres + home }
+    cost = Cost { ..partial.least_cleaning(), metres: partial.cost.metres + home }
     if best is some(found) and cost >= found.cost { continue }
     if partial.route.size == orders.size {
       best = Partial { ..partial, cost }
       continue
     }
 
-    var branches = partial.choices(orders).map(next => partial.unload(next, mill, orders))
-    branches.sort_by(branch => branch.cost)
-    branches.reverse()
-    stack.append(branches)
+    branches = partial.choices(orders).map(next => partial.unload(next, mill, orders))
+    stack.append(best_last(branches, edit outlook))
   }
 
   // The limit on steps never leaves it without a route.
@@ -52,6 +54,30 @@ pub fn best_route(mill: Location, pipe_carried: [Text], orders: [Order]) -> List
   route = (best else panic("the first descent finds a route")).route
   proof lists_each_once(route)
   route
+}
+
+// Looks ahead from each branch, and sorts them so that a stack tries the likeliest first.
+fn best_last(take branches: List<Partial>, edit outlook: Outlook) -> List<Partial> {
+  claim result.size == old branches.size
+  claim every branch in result {
+    any given in old branches { given.route == branch.route }
+  }
+
+  for edit branch in branches {
+    branch.cleanouts_due = outlook.cleanouts_due(branch.route, branch.traces)
+  }
+
+  branches.sort_by(branch => (branch.least_cleaning(), branch.cost))
+  branches.reverse()
+  branches
+}
+
+// What's still due counts as on the road, since cleaning at the mill has a start of its own.
+fn Partial.least_cleaning(self) -> Cost {
+  Cost {
+    cleanouts: @cost.cleanouts + @cleanouts_due,
+    cleanouts_on_road: @cost.cleanouts_on_road + @cleanouts_due,
+  }
 }
 
 spec fn Partial.repeats_none(self, orders: [Order]) -> Bool {

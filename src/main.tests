@@ -55,6 +55,30 @@ test "tickets that can't be written exit with 3" with scenarios {
   })
 }
 
+// A day of two orders, on a truck with this many compartments and the largest of everything else.
+fn write_largest_truck(count: Int) {
+  compartments = List.filled(count, `{ "litres": 1000000000, "carried": [] }`).join(", ")
+  file = `
+    {
+      "mill": { "latitude": 0, "longitude": 0 },
+      "nearby_km": 0,
+      "feeds": [{ "name": "pig", "kg_per_m3": 1000000000, "never_after": [] }],
+      "farms": [{ "name": "Kerbrat", "location": { "latitude": 0, "longitude": 0 } }],
+      "trucks": [{ "name": "T", "max_kg": 1000000000, "pipe_carried": [], "compartments": [ALL] }]
+    }
+    `
+  write_file("coop", file.replace("ALL", compartments))
+  rows = "1,Kerbrat,pig,1,1000000000\n2,Kerbrat,pig,999999999,1000000000\n"
+  write_file("orders", "order,farm,feed,min_kg,max_kg\n{rows}")
+}
+
+test "a truck whose room is too large to add up is refused" with scenarios {
+  with_tool(() => {
+    write_largest_truck(9300)
+    expect run_command("coop orders").exit_code == 1
+  })
+}
+
 // Changes one byte, or cuts the text off there.
 fn damage(text: Str, position: u16, new_byte: u8?) -> Text {
   var bytes = copy text.bytes

@@ -43,3 +43,4 @@
 - A rule goes one way: if dairy may not follow broiler, broiler may still follow dairy.
 - Names of feeds and farms have to match exactly. An unknown or repeated name stops the run.
 - Weights, volumes and densities are whole numbers from 1 to a billion. Capacity is rounded down.
+- A truck has at most 1,000 compartments.

@@ -20,12 +20,15 @@ pub data Farm { name: Name, location: Location }
 // `carried` names every feed since the last cleanout, as a truck's `pipe_carried` does.
 pub data Compartment { litres: Amount, carried: List<Text> }
 
+// A compartment holds at most 10^15 kg, so this keeps any sum of a truck's room within an Int.
+pub type Compartments = List<Compartment> where it.size <= 1000, "must be at most 1000"
+
 pub data Truck {
   name: Name,
   max_kg: Amount,
   trips: u32 = 1,
   pipe_carried: List<Text>,
-  compartments: List<Compartment>,
+  compartments: Compartments,
 }
 
 pub data Cooperative is Json {

@@ -74,8 +74,10 @@ fn write_largest_truck(count: Int) {
 
 test "a truck whose room is too large to add up is refused" with scenarios {
   with_tool(() => {
-    write_largest_truck(9300)
-    expect run_command("coop orders").exit_code == 1
+    write_largest_truck(each(1001, 9300))
+    complaint = `in the cooperative's file, "trucks[0].compartments": must be at most 1000`
+    expect run_command("coop orders")
+      == CommandResult { exit_code: 1, stderr: "feedtruck: {complaint}\n" }
   })
 }
 

@@ -319,6 +319,15 @@ if __name__ == "__main__":
         day = generate_odd(random.Random(seed), order_count=12, truck_count=seed % 4)
         Audit(*day).printout(plan(*day))
 
+    # The largest truck that the files allow, with the densest feed.
+    for seed in range(3):
+        cooperative, orders = generate_odd(random.Random(seed), order_count=4, truck_count=1)
+        largest = [{"litres": 10**9, "carried": []} for _ in range(1000)]
+        cooperative["trucks"][0].update(max_kg=10**9, trips=1, compartments=largest)
+        for feed in cooperative["feeds"]:
+            feed["kg_per_m3"] = 10**9
+        Audit(cooperative, orders).printout(plan(cooperative, orders))
+
     # The searches run out of steps on these days.
     audit_day(18, order_count=100, truck_count=4, most_compartments=30)
     for seed in range(6, 10):

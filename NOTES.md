@@ -1,6 +1,14 @@
 # Notes
 
 ## Open questions
+- **Should two loads swap trucks to make room for an order?** We say no: a load only moves to a spare
+  trip. Say that 5 t for one farm is on a 6 t truck, and 3 t for a distant one on a 12 t truck. Then
+  another 5 t for the first farm waits with "no room", though a swap would carry all three.
+- **May an urgent order take a trip from less urgent ones that already have places?** Only if they
+  can all be placed elsewhere. So, very rarely, an order waits while a trip that could carry it has
+  only less urgent ones. The alternative is to make those wait instead.
+- **Does any truck have more than 16 compartments?** We assume not. A larger one gets safe loads, but
+  may get a cleanout that isn't needed, or leave an order that would have fitted.
 - **Does another feed in between count as a cleanout?** We say no, which is the safer reading. If C
   may not follow A, then A, B, C needs a cleanout too. So a compartment or a pipe remembers every
   feed since its last cleanout, and not just the latest.

@@ -52,8 +52,9 @@ urgent first.
 - A truck keeps to its number of trips.
 - No order waits while a spare trip could carry it. One is called too large just when no truck could
   carry it alone.
-- An order waits only if, for each trip that could carry it, a more urgent order is loaded. No step
-  of the planner takes an order's place away without giving it another.
+- An order waits only if at least as many more urgent orders are loaded as there are trips that could
+  carry it. They needn't be on those trips.
+- No step of the planner takes an order's place away without giving it another.
 
 **Where the proofs stop.** They start from the files as they were read, and end at the plan, before
 it's printed. They cover the runs that finish. The searches are proved to give a route and
@@ -65,13 +66,18 @@ to end: indexes and overflow are still checked as it runs.
   every number and instruction in the printout, on generated days of up to 1,500 orders and on days
   at the limits of what the files allow.
 - That distances are right and the same both ways, against other formulas.
-- That orders are combined when they can be, which load and truck each one prefers, and that a truck
+- That an order joins a load that has room for it, which load and truck it prefers, and that a truck
   makes its most urgent load first.
+- That adding an order at the bottom of the list never makes an earlier one wait.
 - How a shortage of weight is shared, that an order's compartments are filled to the same level, and
   that a trip visits each farm once.
-- That a load gets its best compartments and unloading order, by trying every way on small loads.
+- That on a truck of up to 16 compartments, a load gets the compartments and the unloading order with
+  the fewest cleanouts. Small loads are checked by trying every way, and large ones against loads
+  that are known to work.
 
-The plan as a whole isn't always the best possible. Orders are grouped one at a time, and on a truck
-with many compartments the searches settle for what they've found after a fixed number of steps.
-Another unloading order, or a swap of compartments between orders, may then save a cleanout or carry
-more.
+The plan as a whole isn't always the best possible. Orders are grouped one at a time, so "no room"
+means that the planner found none, and another grouping might carry the order. Each load is arranged
+without looking ahead to the truck's next trip. On a truck with many compartments, the searches for
+the most feed and the shortest route settle for what they've found after a fixed number of steps.
+With twelve compartments, that can leave a few hundred kilograms behind. With more than 16, it can
+also cost a cleanout, or leave an order waiting.

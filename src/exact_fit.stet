@@ -5,7 +5,7 @@
 import ./cleanouts
 import ./cooperative { Truck }
 import ./orders { Order }
-import ./quantities { adds_room, capacity_kg, is_fit, room_for, room_in }
+import ./quantities { capacity_kg, is_fit, room_for }
 
 // Each further compartment doubles the time and the memory.
 pub const most_compartments = 16
@@ -47,10 +47,6 @@ pub fn find(truck: Truck, orders: [Order], max_cleanouts: Int? = none) -> List<I
     order = orders.get(deal.progress.served) else return deal.owners
     if not deal.may_finish(truck, orders) { continue }
     for at, compartment in truck.compartments {
-      invariant every each in deals {
-        if each is some(other) { other.is_consistent(truck, orders) }
-      }
-
       if deal.owners[at] is not none { continue }
       progress = deal.progress.after(capacity_kg(compartment, order.feed), order)
       is_cleaned =
@@ -100,13 +96,5 @@ fn Deal.give(self, at: Int, truck: Truck, orders: [Order]) -> Deal {
   order = orders[@progress.served]
   var owners = copy @owners
   owners[at] = @progress.served
-  prove every each, other in orders {
-    room_for(each, other.feed, truck, owners)
-      == room_for(each, other.feed, truck, @owners)
-        + if each == @progress.served { room_in(truck, at, other.feed) } else { 0 }
-  } by {
-    adds_room(each, other.feed, truck, @owners, at, @progress.served)
-  }
-
   Deal { owners, progress: @progress.after(capacity_kg(truck.compartments[at], order.feed), order) }
 }

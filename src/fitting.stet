@@ -4,7 +4,7 @@ import ./cleanouts
 import ./cooperative { Feed, Truck }
 import ./exact_fit
 import ./orders { Order }
-import ./quantities { adds_room, can_carry, capacity_kg, is_fit, room_for, room_in }
+import ./quantities { can_carry, capacity_kg, is_fit, room_for, room_in }
 
 // The number of ways is exponential, so a search stops after this many steps.
 // Looking for any fit gets fewer, since the planner does that for many loads that it never makes.
@@ -207,6 +207,13 @@ fn Search.decide(self, take partial: Partial, owner: Int?) -> Partial {
   }
 
   partial
+}
+
+proof fn adds_room(owner: Int, feed: Feed, truck: Truck, owners: [Int?], at: Int, taker: Int) {
+  require 0 <= at < owners.size and owners[at] is none
+  claim room_for(owner, feed, truck, owners.with_item_at(at, taker))
+    == room_for(owner, feed, truck, owners)
+      + if owner == taker { room_in(truck, at, feed) } else { 0 }
 }
 
 // The ways to decide the next bin. The likeliest comes last, so that a stack tries it first: an

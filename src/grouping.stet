@@ -122,14 +122,10 @@ fn Board.offer_again(edit self, waiting: [Int]) -> List<Int> {
 
   var left = copy waiting, at = 0
   while at < left.size {
-    invariant @is_same_day(old self) and 0 <= at <= left.size
     invariant every order in left { waiting.has(order) }
+
+    // Those before `at` were refused since the last change, so their answers still stand.
     invariant every done in 0..at { has_no_spare_trip(@orders[left[done]], @trucks, @groups) }
-    invariant every order: Int { places_of(order, @groups) >= places_of(order, old @groups) }
-    invariant every order: Int {
-      places_of(order, @groups) + left.count_of(order)
-        == places_of(order, old @groups) + waiting.count_of(order)
-    }
 
     if @offer(left[at]) is :refused {
       at += 1

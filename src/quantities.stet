@@ -69,13 +69,6 @@ fn proportion(kg: Int, room: Size, all_room: Int) -> Size {
   if room == 0 { 0 } else { Size(i128(kg) * room / all_room) }
 }
 
-pub proof fn adds_room(owner: Int, feed: Feed, truck: Truck, owners: [Int?], at: Int, taker: Int) {
-  require 0 <= at < owners.size and owners[at] is none
-  claim room_for(owner, feed, truck, owners.with_item_at(at, taker))
-    == room_for(owner, feed, truck, owners)
-      + if owner == taker { room_in(truck, at, feed) } else { 0 }
-}
-
 pub spec fn has_same_room(a: Truck, b: Truck) -> Bool {
   a.max_kg == b.max_kg
     and a.compartments.size == b.compartments.size

@@ -1,14 +1,15 @@
 # Notes
 
 ## Open questions
-- **Should two loads swap trucks to make room for an order?** We say no: a load only moves to a spare
-  trip. Say that 5 t for one farm is on a 6 t truck, and 3 t for a distant one on a 12 t truck. Then
-  another 5 t for the first farm waits with "no room", though a swap would carry all three.
+- **Should two loads swap trucks to make room for an order?** We say no: a load only moves to a
+  spare trip. Say that 5 t for one farm is on a 6 t truck, and 3 t for a distant one on a 12 t
+  truck. Then another 5 t for the first farm waits with "no room", though a swap would carry all
+  three.
 - **May an urgent order take a trip from less urgent ones that already have places?** Only if they
   can all be placed elsewhere. So, very rarely, an order waits while a trip that could carry it has
   only less urgent ones. The alternative is to make those wait instead.
-- **Does any truck have more than 16 compartments?** We assume not. A larger one gets safe loads, but
-  may get a cleanout that isn't needed, or leave an order that would have fitted.
+- **Does any truck have more than 16 compartments?** We assume not. A larger one gets safe loads,
+  but may get a cleanout that isn't needed, or leave an order that would have fitted.
 - **Does another feed in between count as a cleanout?** We say no, which is the safer reading. If C
   may not follow A, then A, B, C needs a cleanout too. So a compartment or a pipe remembers every
   feed since its last cleanout, and not just the latest.
@@ -40,11 +41,11 @@
   costs a cleanout.
 - A new load prefers the truck with the fewest traces that its feeds may not follow, then the one
   with the fewest trips so far, and then the smallest. A truck makes its most urgent load first.
-- Compartments are chosen for the fewest cleanouts, then the most feed, then the fewest compartments.
-  On a truck of up to 16 compartments, no way to fit the load has fewer cleanouts.
+- Compartments are chosen for the fewest cleanouts, then the most feed, then the fewest
+  compartments. On a truck of up to 16 compartments, no way to fit the load has fewer cleanouts.
 - Two orders never share a compartment, even if they're for the same farm and feed.
-- When weight is short, each order gets its minimum, and the rest is shared in proportion to how much
-  more each could take. An order's compartments are filled to the same level.
+- When weight is short, each order gets its minimum, and the rest is shared in proportion to how
+  much more each could take. An order's compartments are filled to the same level.
 - The unloading order has the fewest pipe cleanouts, then the fewest on the road, then the shortest
   round trip. A trip visits each farm once, and compartments can be emptied in any order. On a load
   of up to 16 orders, no such unloading order has fewer cleanouts.

@@ -52,8 +52,8 @@ urgent first.
 - A truck keeps to its number of trips.
 - No order waits while a spare trip could carry it. One is called too large just when no truck could
   carry it alone.
-- An order waits only if at least as many more urgent orders are loaded as there are trips that could
-  carry it. They needn't be on those trips.
+- An order waits only if at least as many more urgent orders are loaded as there are trips that
+  could carry it. They needn't be on those trips.
 - No step of the planner takes an order's place away without giving it another.
 
 **Where the proofs stop.** They start from the files as they were read, and end at the plan, before
@@ -71,9 +71,9 @@ to end: indexes and overflow are still checked as it runs.
 - That adding an order at the bottom of the list never makes an earlier one wait.
 - How a shortage of weight is shared, that an order's compartments are filled to the same level, and
   that a trip visits each farm once.
-- That on a truck of up to 16 compartments, a load gets the compartments and the unloading order with
-  the fewest cleanouts. Small loads are checked by trying every way, and large ones against loads
-  that are known to work.
+- That on a truck of up to 16 compartments, a load gets the compartments and the unloading order
+  with the fewest cleanouts. Small loads are checked by trying every way, and large ones against
+  loads that are known to work.
 
 The plan as a whole isn't always the best possible. Orders are grouped one at a time, so "no room"
 means that the planner found none, and another grouping might carry the order. Each load is arranged

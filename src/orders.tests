@@ -40,3 +40,15 @@ test "a weight has to be a plain number in range" {
   expect complaint("7,Kerbrat,pig,1,{kg}")
     == "line 2: max_kg must be from 1 to 1000000000, in digits alone"
 }
+
+test "a spreadsheet's cleared rows are skipped" {
+  cleared = "order;farm;feed;min_kg;max_kg\r\n;;;;\r\n1;Kerbrat;pig;5000;5500\r\n ; ;;;\r\n"
+    + "2;Pen ar Hoat;dairy;7000;7500\r\n;;;;\r\n;;\r\n"
+  expect read_orders(cleared)
+    == read_orders("{header}1,Kerbrat,pig,5000,5500\n2,Pen ar Hoat,dairy,7000,7500\n")
+}
+
+test "an empty row counts in the line numbers" {
+  expect complaint(",,,,\n1,Kerbrat,pig,5000,5500\n,,,,\n,Pen ar Hoat,dairy,3000,3500\n")
+    .contains("line 5")
+}

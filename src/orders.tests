@@ -1,3 +1,5 @@
+import random
+
 const example: Str = embed "../example/cooperative.json"
 const header = "order,farm,feed,min_kg,max_kg\n"
 
@@ -51,4 +53,57 @@ test "a spreadsheet's cleared rows are skipped" {
 test "an empty row counts in the line numbers" {
   expect complaint(",,,,\n1,Kerbrat,pig,5000,5500\n,,,,\n,Pen ar Hoat,dairy,3000,3500\n")
     .contains("line 5")
+}
+
+// A row of up to eight cells that hold nothing but spaces.
+fn empty_cells(edit rng: random.Rng) -> List<Text> {
+  kinds: List<Text> = ["", "", " ", "   ", `""`, `" "`]
+  List.filled_by(1 + rng.below(8), _ => kinds[rng.below(kinds.size)])
+}
+
+// The orders, or what's said to be wrong with them.
+fn outcome(text: Str) -> (List<Order>, Text) {
+  (read_orders(text) catch e { return ([], e.message) }, "")
+}
+
+test "a file is read with empty rows just as it is with blank lines in their place" {
+  var rng = random.new(u64(each(0..400)))
+  separator = each(",", ";")
+  ending = each("\n", "\r\n")
+
+  // Some remarks could pass for rows of their own, or for a sign of the other separator.
+  other = if separator == "," { ";" } else { "," }
+  remarks: List<Text> = ["", " a{other}".repeat(9), "\"a\n{separator}\n\""]
+  remark = remarks[rng.below(remarks.size)]
+  var with_blank_lines = "order,farm,feed,min_kg,max_kg,remark".replace(",", separator)
+  var with_empty_rows = copy with_blank_lines
+  for id in 0..rng.below(5) {
+    for _ in 0..rng.below([1, 3, 30][rng.below(3)]) {
+      with_blank_lines.add(ending)
+      with_empty_rows.add("{ending}{empty_cells(edit rng).join(separator)}")
+    }
+
+    // Now and then it's a row with a mistake, or the file ends with the empty rows.
+    if rng.below(4) == 0 { continue }
+    farm = if rng.below(8) == 0 { "Nowhere" } else { "Kerbrat" }
+    row = "{id},{farm},pig,1,2,".replace(",", separator) + remark
+    with_blank_lines.add("{ending}{row}")
+    with_empty_rows.add("{ending}{row}")
+  }
+
+  expect outcome(with_empty_rows) == outcome(with_blank_lines)
+}
+
+test "a row with anything in any cell isn't skipped" {
+  var rng = random.new(u64(each(0..40)))
+  (separator, other) = each((",", ";"), (";", ","))
+  var cells = empty_cells(edit rng)
+  cells[rng.below(cells.size)] =
+    each("x", " 0 ", "\t", "\u{a0}", other, "\"{separator}\"", `""""`, "\"\n\"", "\"")
+  rows = "{header}7,Kerbrat,pig,1,2\n".replace(",", separator) + cells.join(separator)
+  expect outcome(rows).1.contains("line 3")
+}
+
+test "an empty row above the header is still refused" {
+  expect outcome(",,,,\n{header}").1 == "line 1: there's no column named order"
 }

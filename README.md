@@ -29,7 +29,7 @@ last ticket.
 
 **The orders** are a UTF-8 CSV file like [example/orders.csv](example/orders.csv), separated by
 commas or semicolons, with the columns `order`, `farm`, `feed`, `min_kg` and `max_kg`. List the most
-urgent first.
+urgent first. Empty rows below the header, such as `;;;;`, are skipped.
 
 ## How sure it is
 

@@ -21,8 +21,10 @@ pub fn parse(text: Str, known: Cooperative) -> List<Order> {
 }
 
 fn parse_rows(text: Str, known: Cooperative) -> List<Order> {
-  // A French spreadsheet separates its cells with semicolons.
-  var reader = csv.named_reader(text, csv.guess_separator(text))
+  // A French spreadsheet separates its cells with semicolons. Empty rows could sway the guess.
+  separator = csv.guess_separator(blank_empty_rows(blank_empty_rows(text, ','), ';'))
+  filled = blank_empty_rows(text, separator)
+  var reader = csv.named_reader(filled, separator)
   reader.rename_columns(name => name.trim().lower_ascii())
   for column in csv.column_names<Row>() {
     if not reader.names.has(column) { fail mistake(1, "there's no column named {column}") }
@@ -39,6 +41,24 @@ fn parse_rows(text: Str, known: Cooperative) -> List<Order> {
   }
 
   orders
+}
+
+// Turns each empty row below the header into a blank line, which a reader skips but still counts.
+// A named reader can't be left to find them, since it refuses a row that isn't as wide as the
+// header.
+fn blank_empty_rows(text: Str, separator: csv.Separator) -> Text {
+  var reader = csv.reader(text, separator), lines = text.split('\n').list(), is_header = true
+
+  // Invalid CSV is left for `parse_rows` to report, after any mistake in the rows above it.
+  while (reader.next() catch _ { false }) {
+    if not is_header and reader.row.all(cell => cell.bytes.all(byte => byte == ' ')) {
+      lines[reader.line - 1] = ""
+    }
+
+    is_header = false
+  }
+
+  lines.join("\n")
 }
 
 fn Row.to_order(self, known: Cooperative, line: Int) -> Order {

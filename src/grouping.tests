@@ -1,5 +1,5 @@
 import random
-import ./samples { day_with, order_of, truck_of }
+import ./samples { Kind, day_with, order_of, truck_of }
 
 // Shows each group as its truck and its orders.
 fn grouped(trucks: List<Truck>, orders: List<Order>) -> Text {
@@ -103,4 +103,50 @@ test "an order joins a load even if a trip of its own would save a cleanout" {
 test "a truck that needs no cleaning is preferred" {
   dirty = Truck { ..small(), pipe_carried: ["medicated"] }
   expect grouped([dirty, large()], [order_of(:dairy, 1, 1)]) == "1: [0]"
+}
+
+// Tries every way to give out the compartments, and shares no code with the planner's searches.
+fn can_fit(truck: Truck, orders: [Order]) -> Bool {
+  orders.sum(order => order.min_kg) <= truck.max_kg
+    and can_cover(truck.compartments, orders, orders.map(order => Int(order.min_kg)))
+}
+
+fn can_cover(compartments: [cooperative.Compartment], orders: [Order], lacking_kg: [Int]) -> Bool {
+  first = compartments.first() else return lacking_kg.all(kg => kg <= 0)
+  for at, order in orders {
+    var rest = copy lacking_kg
+    rest[at] -= first.litres * order.feed.kg_per_m3 / 1000
+    if can_cover(compartments[1..], orders, rest) { return true }
+  }
+
+  false
+}
+
+// The waiting orders that could join a load, as it is or after it swaps trucks with another.
+fn waiting_needlessly(trucks: List<Truck>, orders: [Order]) -> List<Int> {
+  groups = group(day_with(trucks), orders)
+  waiting_of(trucks, orders).filter(order => groups.any(joined => {
+    larger = joined.orders(orders) + [orders[order]]
+    is_close =
+      larger.all(each => each.farm.location.metres_to(orders[order].farm.location) <= 10_000)
+    is_close
+      and (can_fit(trucks[joined.truck], larger) or groups.any(other => {
+        can_fit(trucks[other.truck], larger) and can_fit(trucks[joined.truck], other.orders(orders))
+      }))
+  }))
+}
+
+test "no order waits while it could join a load, as it is or after a swap" {
+  var rng = random.new(u64(each(0..600)))
+  trucks = List.filled_by(2 + rng.below(5), _ => {
+    sizes = List<Int>.filled_by(1 + rng.below(4), _ => 2000 + rng.below(10_000))
+    Truck { ..truck_of(3000 + rng.below(15_000), sizes), trips: u32(rng.below(4)) }
+  })
+
+  orders = List.filled_by(1 + rng.below(30), _ => {
+    kg = 500 + rng.below([2000, 6000, 15_000][rng.below(3)])
+    order_of(Kind.all[rng.below(4)], kg, kg + rng.below(900), rng.below(50))
+  })
+
+  expect waiting_needlessly(trucks, orders) == []
 }

@@ -91,6 +91,16 @@ test "orders that are known to fit one truck are all loaded" {
   expect make(day_with([known.truck]), known.orders()).waiting.is_empty()
 }
 
+test "orders that are known to fit one truck are all loaded, though a distant one got it first" {
+  known = known_load(each(0..60), slack_kg: 300)
+  orders = known.orders()
+
+  // The other truck has room for anything, but can't take the weight of the last order.
+  lighter = truck_of(orders.sum(order => order.min_kg) - 1, List.filled(16, 60_000))
+  day = orders[..1] + [order_of(:pig, 1, 1, east: 50)] + orders[1..]
+  expect make(day_with([known.truck, lighter]), day).waiting.is_empty()
+}
+
 fn compartments_cleaned(load: Load) -> Int {
   List.filled_by(load.truck.compartments.size, at => load.cleans_compartment(at)).count(yes => yes)
 }

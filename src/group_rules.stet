@@ -10,6 +10,8 @@ pub data Group { truck: Int, members: List<Int>, owners: List<Int?> }
 
 pub fn Group.orders(self, all: [Order]) -> List<Order> { @members.map(at => all[at]) }
 
+pub fn Group.most_urgent(self) -> Int { @members.min() else panic("a group has an order") }
+
 // It has orders, its truck can carry them, and every two of their farms are near each other.
 pub spec fn Group.is_valid(self, trucks: [Truck], orders: [Order], nearby_km: u32) -> Bool {
   @is_carried(trucks, orders) and are_all_near(@members, orders, nearby_km)

@@ -53,7 +53,7 @@ pub fn group(day: Cooperative, orders: [Order]) -> List<Group> {
   }
 
   spec unsorted = board.groups
-  groups = board.groups.sorted_by(each => each.members.min() else panic("a group has an order"))
+  groups = board.groups.sorted_by(each => each.most_urgent())
   prove every order in 0..orders.size {
     placed_before(order, groups) >= placed_before(order, unsorted)
   }
@@ -103,7 +103,12 @@ fn Board.offer(edit self, order: Int) -> Placement {
   claim @answers(old self, order, result)
 
   placement = @place(order)
-  if placement is :refused and @make_room(order) { :added_by_moving } else { placement }
+  if placement is not :refused { return placement }
+  if @make_room(order) { return :added_by_moving }
+  found = @find_swap(order) else return :refused
+  @groups[found.joined] = found.larger
+  @groups[found.partner] = found.moved
+  :added_by_moving
 }
 
 // Gives the room that a move has freed to the orders that wait, and returns those that still do.
@@ -144,7 +149,7 @@ fn Board.place(edit self, order: Int) -> Placement {
   proved require 0 <= order < @orders.size
   claim @answers(old self, order, result)
 
-  for at in @groups_near(order) {
+  for at in @groups_near(order, @spare_trucks().map(spare => spare.truck)) {
     members = @groups[at].members + [order]
     truck = @groups[at].truck
     if (@fit(truck, members) else @fit_spare_trip(members)) is some(larger) {
@@ -187,16 +192,40 @@ fn Board.place_all(edit self, members: [Int]) -> Bool {
   true
 }
 
+// The groups at `joined` and `partner` exchange trucks, and become `larger` and `moved`.
+data Swap { joined: Int, larger: Group, partner: Int, moved: Group }
+
+// Finds the nearest group that can take an order by swapping trucks with another. Its partner is on
+// the first truck that will do, and is the least urgent there that will.
+fn Board.find_swap(self, order: Int) -> Swap? {
+  proved require 0 <= order < @orders.size
+
+  positions = List.filled_by(@groups.size, at => at)
+  partners = positions.sorted_by(at => (@groups[at].truck, -@groups[at].most_urgent()))
+  for joined in @groups_near(order, List.filled_by(@trucks.size, truck => truck)) {
+    truck = @groups[joined].truck
+    members = @groups[joined].members + [order]
+    for partner in partners {
+      if @groups[partner].truck == truck { continue }
+      moved = @fit(truck, @groups[partner].members) else continue
+      larger = @fit(@groups[partner].truck, members) else continue
+      return Swap { joined, larger, partner, moved }
+    }
+  }
+
+  none
+}
+
 // The groups in which every farm is near this order's, the closest first. It leaves out those that
-// are plainly full, which on a busy day saves measuring most of the distances.
-fn Board.groups_near(self, order: Int) -> List<Int> {
+// are plainly too full for their own truck and for `other_trucks`, which on a busy day saves
+// measuring most of the distances.
+fn Board.groups_near(self, order: Int, other_trucks: [Int]) -> List<Int> {
   proved require 0 <= order < @orders.size
   claim every at in result {
     0 <= at < @groups.size and are_all_near(@groups[at].members + [order], @orders, @nearby_km)
   }
 
   farm = @orders[order].farm
-  spare = @spare_trucks()
   var near = List<(Int, Int)>()
   for at, each in @groups {
     invariant every found in near {
@@ -207,7 +236,7 @@ fn Board.groups_near(self, order: Int) -> List<Int> {
     kg = @orders[order].min_kg + each.members.sum(other => @orders[other].min_kg)
     count = each.members.size + 1
     has_room = may_carry(@trucks[each.truck], kg, count)
-      or spare.any(other => may_carry(@trucks[other.truck], kg, count))
+      or other_trucks.any(other => may_carry(@trucks[other], kg, count))
     if not has_room { continue }
     if each.members.all(other => are_nearby(farm, @orders[other].farm, @nearby_km)) {
       metres = each.members.sum(other => farm.location.metres_to(@orders[other].farm.location))

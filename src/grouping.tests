@@ -13,6 +13,7 @@ fn waiting_of(trucks: List<Truck>, orders: [Order]) -> List<Int> {
 
 fn small() -> Truck { truck_of(3000, [3000, 3000]) }
 fn large() -> Truck { truck_of(9000, [6000, 6000, 6000]) }
+fn roomy(max_kg: Int) -> Truck { truck_of(max_kg, [30_000, 30_000, 30_000]) }
 fn pig(kg: Int, east: Int) -> Order { order_of(:pig, kg, kg, east) }
 
 test "orders share a load only if every two farms are near each other" {
@@ -48,6 +49,17 @@ test "an urgent order isn't left behind for a later one" {
 }
 
 test "a trip that's freed goes to a waiting order before a less urgent one" {
+  trucks: List<Truck> = [roomy(12_000), roomy(12_000), roomy(4000)]
+  first: List<Order> = [pig(8000, 32), pig(3000, 16), pig(3000, 24), pig(4000, 32)]
+  orders = first + [pig(4000, 0), pig(5000, 16), pig(4000, 50)]
+
+  // Order 4 has no place until the loads are moved about for order 5.
+  expect waiting_of(trucks, orders[..5]) == [4]
+  expect waiting_of(trucks, orders[..6]) == []
+  expect waiting_of(trucks, orders) == [6]
+}
+
+test "an order that a swap has placed keeps a place as loads are moved about for later ones" {
   trucks: List<Truck> = [
     truck_of(6000, [3000, 3000, 3000, 3000]),
     truck_of(24_000, [12_000, 12_000, 12_000, 12_000]),
@@ -57,8 +69,8 @@ test "a trip that's freed goes to a waiting order before a less urgent one" {
   first: List<Order> = [pig(4000, 16), pig(2000, 8), pig(17_000, 8), pig(1000, 24), pig(3000, 16)]
   orders = first + [pig(2000, 0), pig(1000, 32), pig(1000, 24), pig(3000, 24)]
 
-  // Order 6 has no place until the loads are moved about for order 7.
-  expect waiting_of(trucks, orders[..7]) == [6]
+  // Order 6 needs the swap.
+  expect waiting_of(trucks, orders[..7]) == []
   expect waiting_of(trucks, orders[..8]) == []
   expect waiting_of(trucks, orders) == [8]
 }
@@ -103,6 +115,27 @@ test "an order joins a load even if a trip of its own would save a cleanout" {
 test "a truck that needs no cleaning is preferred" {
   dirty = Truck { ..small(), pipe_carried: ["medicated"] }
   expect grouped([dirty, large()], [order_of(:dairy, 1, 1)]) == "1: [0]"
+}
+
+test "there's no swap for an order that can take the trip of a load that's placed elsewhere" {
+  trucks: List<Truck> = [roomy(6000), roomy(12_000), truck_of(20_000, [6000])]
+  first: List<Order> = [pig(5000, 0), pig(3000, 50)]
+  expect grouped(trucks, first) == "0: [0], 1: [1]"
+  expect grouped(trucks, first + [pig(7000, 0)]) == "0: [0], 2: [1], 1: [2]"
+}
+
+test "of several swaps, the order joins the closest load" {
+  trucks: List<Truck> = [roomy(6000), roomy(6000), roomy(12_000)]
+  first: List<Order> = [pig(5000, 0), pig(5000, 12), pig(3000, 50)]
+  expect grouped(trucks, first + [pig(5000, 5)]) == "2: [0, 3], 1: [1], 0: [2]"
+  expect grouped(trucks, first + [pig(5000, 7)]) == "0: [0], 2: [1, 3], 1: [2]"
+}
+
+test "a load swaps with the first truck that will do, and its least urgent load that will" {
+  trucks: List<Truck> = [roomy(6000), Truck { ..roomy(13_000), trips: 3 }, roomy(12_000)]
+  first: List<Order> = [pig(5000, 0), pig(3000, 20), pig(3000, 40), pig(3000, 60), pig(7000, 80)]
+  expect grouped(trucks, first) == "0: [0], 2: [1], 1: [2], 1: [3], 1: [4]"
+  expect grouped(trucks, first + [pig(5000, 0)]) == "1: [0, 5], 2: [1], 1: [2], 0: [3], 1: [4]"
 }
 
 // Tries every way to give out the compartments, and shares no code with the planner's searches.

@@ -24,7 +24,8 @@ None.
 
 ## Other rules
 - Orders are placed as they're listed. When loads are moved about for one, the orders that wait are
-  offered the room that's freed before any later order is.
+  offered the room that's freed before any later order is. They're also offered room when one of
+  them could join a new load by a swap.
 - An order that gets no place in any other way tries a swap before it waits, and again whenever it's
   offered room. Two loads on different trucks exchange trips, each keeping all of its orders, and
   the order joins one of them. The other may be for farms at any distance. A swap may cost

@@ -47,7 +47,12 @@ pub fn group(day: Cooperative, orders: [Order]) -> List<Group> {
         proof outranked_in_turn(order, orders, day.trucks, board.groups)
         waiting.push(order)
       }
-      :added => {}
+      :joined => {}
+
+      // No waiting order fits the new group's truck, but one may join it after a swap.
+      :started => if waiting.any(other => board.find_swap(other) is not none) {
+        waiting = board.offer_again(waiting)
+      }
       :added_by_moving => waiting = board.offer_again(waiting)
     }
   }
@@ -83,8 +88,9 @@ spec fn Board.is_same_day(self, other: Board) -> Bool {
     and @nearby_km == other.nearby_km
 }
 
-// How an order got its place. Moving other orders for it can free room for those that wait.
-type Placement = refused | added | added_by_moving
+// How an order got its place. Joining a group on its own truck makes no room for the orders that
+// wait, but starting a group or moving other orders may.
+type Placement = refused | joined | started | added_by_moving
 
 // What's true of a board that was offered an order, given how it was `earlier`.
 spec fn Board.answers(self, earlier: Board, order: Int, placement: Placement) -> Bool {
@@ -92,7 +98,7 @@ spec fn Board.answers(self, earlier: Board, order: Int, placement: Placement) ->
     :refused => identical(self, earlier)
       and @orders.get(order) is some(refused)
       and has_no_spare_trip(refused, @trucks, @groups)
-    :added => @adds(earlier, [order])
+    :joined | :started => @adds(earlier, [order])
       and every truck: Int { trips_of(truck, @groups) >= trips_of(truck, earlier.groups) }
     :added_by_moving => @adds(earlier, [order])
   }
@@ -154,13 +160,13 @@ fn Board.place(edit self, order: Int) -> Placement {
     truck = @groups[at].truck
     if (@fit(truck, members) else @fit_spare_trip(members)) is some(larger) {
       @groups[at] = larger
-      return if @groups[at].truck == truck { :added } else { :added_by_moving }
+      return if @groups[at].truck == truck { :joined } else { :added_by_moving }
     }
   }
 
   alone = @fit_spare_trip([order]) else return :refused
   @groups.push(alone)
-  :added
+  :started
 }
 
 // Gives an order the trip of a group whose orders can all be placed again. Without this, small

@@ -138,6 +138,15 @@ test "a load swaps with the first truck that will do, and its least urgent load 
   expect grouped(trucks, first + [pig(5000, 0)]) == "1: [0, 5], 2: [1], 1: [2], 0: [3], 1: [4]"
 }
 
+test "a waiting order joins a later order's new load, if a swap lets it" {
+  trucks: List<Truck> = [roomy(10_000), roomy(2000), truck_of(20_000, [6000, 6000])]
+  first: List<Order> = [pig(3000, 8), pig(3000, 0), pig(2000, 16), pig(7000, 50)]
+
+  // Order 3 can't have truck 0, as order 0 would take the spare truck and leave order 1 no place.
+  expect grouped(trucks, first) == "0: [0, 1], 1: [2]"
+  expect grouped(trucks, first + [pig(1000, 50)]) == "2: [0, 1], 1: [2], 0: [3, 4]"
+}
+
 // Tries every way to give out the compartments, and shares no code with the planner's searches.
 fn can_fit(truck: Truck, orders: [Order]) -> Bool {
   orders.sum(order => order.min_kg) <= truck.max_kg

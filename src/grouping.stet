@@ -9,6 +9,7 @@ import ./group_rules {
 }
 import ./orders { Order }
 import ./quantities { can_carry }
+import ./screening
 
 fn are_nearby(a: Farm, b: Farm, nearby_km: u32) -> Bool {
   claim if result { is_near(a, b, nearby_km) and is_near(b, a, nearby_km) }
@@ -295,6 +296,8 @@ fn Board.fit(self, truck: Int, members: [Int]) -> Group? {
     (result is not none) == can_carry(@trucks[truck], @orders[members[0]])
   }
 
+  // An order that's alone needs no search, and so no screening.
+  if members.size > 1 and not screening.may_fit(@trucks[truck], members, @orders) { return none }
   owners = try fitting.any_fit(@trucks[truck], members.map(at => @orders[at]))
   Group { truck, members: copy members, owners }
 }

@@ -9,7 +9,7 @@ import ./group_rules {
 }
 import ./orders { Order }
 import ./quantities { can_carry }
-import ./screening
+import ./screening { Bulk }
 
 fn are_nearby(a: Farm, b: Farm, nearby_km: u32) -> Bool {
   claim if result { is_near(a, b, nearby_km) and is_near(b, a, nearby_km) }
@@ -31,7 +31,8 @@ pub fn group(day: Cooperative, orders: [Order]) -> List<Group> {
     places_of(order, result) == 1 or is_outranked(order, orders, day.trucks, result)
   }
 
-  var board = Board { trucks: day.trucks, orders, nearby_km: day.nearby_km, groups: [] }
+  limits = day.trucks.map(truck => screening.offered_by(truck))
+  var board = Board { trucks: day.trucks, limits, orders, nearby_km: day.nearby_km, groups: [] }
   var waiting = List<Int>()
   for order in 0..orders.size {
     invariant every other: Int {
@@ -67,7 +68,8 @@ pub fn group(day: Cooperative, orders: [Order]) -> List<Group> {
   groups
 }
 
-type Board { trucks: [Truck], orders: [Order], nearby_km: u32, groups: List<Group> }
+// `limits` has an entry for each truck.
+type Board { trucks: [Truck], limits: [Bulk], orders: [Order], nearby_km: u32, groups: List<Group> }
   claim every each in @groups { each.is_valid(@trucks, @orders, @nearby_km) }
   claim keeps_to_trips(@trucks, @groups)
 
@@ -156,7 +158,7 @@ fn Board.place(edit self, order: Int) -> Placement {
   proved require 0 <= order < @orders.size
   claim @answers(old self, order, result)
 
-  for at in @groups_near(order, @spare_trucks().map(spare => spare.truck)) {
+  for at in @groups_near(order, @spare_trucks().map(spare => @limits[spare.truck])) {
     members = @groups[at].members + [order]
     truck = @groups[at].truck
     if (@fit(truck, members) else @fit_spare_trip(members)) is some(larger) {
@@ -207,15 +209,25 @@ data Swap { joined: Int, larger: Group, partner: Int, moved: Group }
 fn Board.find_swap(self, order: Int) -> Swap? {
   proved require 0 <= order < @orders.size
 
+  needs = @groups.map(each => screening.needed_by(each.members, @orders))
   positions = List.filled_by(@groups.size, at => at)
   partners = positions.sorted_by(at => (@groups[at].truck, -@groups[at].most_urgent()))
-  for joined in @groups_near(order, List.filled_by(@trucks.size, truck => truck)) {
+  for joined in @groups_near(order, @limits) {
     truck = @groups[joined].truck
     members = @groups[joined].members + [order]
+    needed = screening.needed_by(members, @orders)
     for partner in partners {
-      if @groups[partner].truck == truck { continue }
-      moved = @fit(truck, @groups[partner].members) else continue
-      larger = @fit(@groups[partner].truck, members) else continue
+      other = @groups[partner]
+
+      // Few swaps work, so both halves pass the quicker tests before either is fitted.
+      may_swap = other.truck != truck
+        and needed.is_within(@limits[other.truck])
+        and needs[partner].is_within(@limits[truck])
+        and screening.may_fit(@trucks[truck], other.members, @orders)
+        and screening.may_fit(@trucks[other.truck], members, @orders)
+      if not may_swap { continue }
+      moved = @fit(truck, other.members) else continue
+      larger = @fit(other.truck, members) else continue
       return Swap { joined, larger, partner, moved }
     }
   }
@@ -224,15 +236,16 @@ fn Board.find_swap(self, order: Int) -> Swap? {
 }
 
 // The groups in which every farm is near this order's, the closest first. It leaves out those that
-// are plainly too full for their own truck and for `other_trucks`, which on a busy day saves
+// are plainly too full for their own truck and for `other_limits`, which on a busy day saves
 // measuring most of the distances.
-fn Board.groups_near(self, order: Int, other_trucks: [Int]) -> List<Int> {
+fn Board.groups_near(self, order: Int, other_limits: [Bulk]) -> List<Int> {
   proved require 0 <= order < @orders.size
   claim every at in result {
     0 <= at < @groups.size and are_all_near(@groups[at].members + [order], @orders, @nearby_km)
   }
 
   farm = @orders[order].farm
+  added = screening.needed_by([order], @orders)
   var near = List<(Int, Int)>()
   for at, each in @groups {
     invariant every found in near {
@@ -240,10 +253,9 @@ fn Board.groups_near(self, order: Int, other_trucks: [Int]) -> List<Int> {
         and are_all_near(@groups[found.1].members + [order], @orders, @nearby_km)
     }
 
-    kg = @orders[order].min_kg + each.members.sum(other => @orders[other].min_kg)
-    count = each.members.size + 1
-    has_room = may_carry(@trucks[each.truck], kg, count)
-      or other_trucks.any(other => may_carry(@trucks[other], kg, count))
+    needed = screening.needed_by(each.members, @orders).plus(added)
+    has_room =
+      needed.is_within(@limits[each.truck]) or other_limits.any(limit => needed.is_within(limit))
     if not has_room { continue }
     if each.members.all(other => are_nearby(farm, @orders[other].farm, @nearby_km)) {
       metres = each.members.sum(other => farm.location.metres_to(@orders[other].farm.location))
@@ -252,10 +264,6 @@ fn Board.groups_near(self, order: Int, other_trucks: [Int]) -> List<Int> {
   }
 
   near.sorted().map(((_, at)) => at)
-}
-
-fn may_carry(truck: Truck, kg: Int, order_count: Int) -> Bool {
-  kg <= truck.max_kg and order_count <= truck.compartments.size
 }
 
 data SpareTruck { truck: Int, trips_planned: Int }

@@ -21,6 +21,14 @@ pub fn offered_by(truck: Truck) -> Bulk {
   Bulk { kg: truck.max_kg, litres, compartments: truck.compartments.size }
 }
 
+pub fn Bulk.plus(self, other: Bulk) -> Bulk {
+  Bulk {
+    kg: @kg + other.kg,
+    litres: @litres + other.litres,
+    compartments: @compartments + other.compartments,
+  }
+}
+
 pub fn Bulk.is_within(self, limit: Bulk) -> Bool {
   @kg <= limit.kg and @litres <= limit.litres and @compartments <= limit.compartments
 }

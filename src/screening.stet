@@ -74,13 +74,31 @@ data Free { bits: Int, litres: Int }
 fn Search.serves_from(edit self, turn: Int, free: Free) -> Bool {
   if turn == @turns.size { return true }
   if not @tried.add((turn, free.bits)) { return false }
+  if not @has_enough(turn, free.bits) { return false }
   order = @orders[@turns[turn]]
   released = Free { ..free, litres: free.litres + least_litres(order) }
   @completes(turn, order.min_kg, @by_size.size, released)
 }
 
-// The same, for an order that still lacks some room. It takes its compartments from the largest
-// down, so only those before `below` are left to it.
+// Whether there are enough free compartments, if each order from `turn` on could have the largest.
+// Where they're nearly alike, it's mostly their number that runs out, and not their volume.
+fn Search.has_enough(self, turn: Int, bits: Int) -> Bool {
+  var left = Int(u32(bits).count_ones())
+  for order in @turns[turn..] {
+    var lacking_kg: Int = @orders[order].min_kg
+    for at in reverse 0..@by_size.size {
+      if (bits & (1 << at)) == 0 { continue }
+      lacking_kg -= capacity_kg(@truck.compartments[@by_size[at]], @orders[order].feed)
+      left -= 1
+      if lacking_kg <= 0 { break }
+    }
+  }
+
+  left >= 0
+}
+
+// Like `serves_from`, for an order that still lacks some room. It takes its compartments from the
+// largest down, so only those before `below` are left to it.
 fn Search.completes(edit self, turn: Int, lacking_kg: Int, below: Int, free: Free) -> Bool {
   var reach_kg = 0
   for at in 0..below {

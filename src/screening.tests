@@ -22,8 +22,8 @@ test "on a truck of more than 16 compartments, only the totals rule a load out" 
 // to another. So whether they fit is a close call. Tiny compartments try the rounding.
 test "a load is ruled out just when it has no fit" {
   var rng = random.new(u64(each(0..150)))
-  unit = each(1, 100, 337)
-  truck = truck_of(200_000, List.filled_by(1 + rng.below(16), _ => unit * (1 + rng.below(20))))
+  (least, unit) = each((1, 1), (100, 100), (337, 337), (2000, 15))
+  truck = truck_of(200_000, List.filled_by(1 + rng.below(16), _ => least + unit * rng.below(20)))
   kinds = List.filled_by(1 + rng.below(truck.compartments.size), _ => Kind.all[rng.below(4)])
   var rooms_kg = List.filled(kinds.size, 0)
   for at, compartment in truck.compartments {
@@ -36,4 +36,11 @@ test "a load is ruled out just when it has no fit" {
   rooms_kg[rng.below(kinds.size)] -= moved_kg + rng.below(2) * rng.below(2 * unit)
   orders = List.filled_by(kinds.size, at => order_of(kinds[at], max(rooms_kg[at], 1), 90_000))
   expect may_fit_all(truck, orders) == (exact_fit.find(truck, orders) is not none)
+}
+
+test "orders that need more compartments than there are, of whatever size, are ruled out" {
+  truck = truck_of(50_000, List.filled_by(16, at => 2000 + 20 * at))
+  orders = List.filled(8, order_of(:pig, 1200, 1200))
+  expect may_fit_all(truck, orders)
+  expect not may_fit_all(truck, orders + [order_of(:pig, 1, 1)])
 }

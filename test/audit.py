@@ -4,6 +4,7 @@
 It shares no code with the program, and follows each truck's traces by itself.
 """
 import copy
+import functools
 import itertools
 import json
 import math
@@ -127,7 +128,7 @@ class Audit:
         self.places = {farm["name"]: farm["location"] for farm in cooperative["farms"]}
         self.trucks = {truck["name"]: copy.deepcopy(truck) for truck in cooperative["trucks"]}
         self.trips = {name: [] for name in self.trucks}
-        self.delivered, self.waiting = [], []
+        self.delivered, self.waiting, self.loads = [], [], []
         self.kg = self.compartment_cleanouts = self.pipe_cleanouts = 0
 
     def printout(self, output):
@@ -168,6 +169,7 @@ class Audit:
         self.unload(rows(unloading), truck, aboard)
         check_traces(traces, truck["pipe_carried"])
 
+        self.loads.append((name, tuple(aboard)))
         trips.append(min(map(list(self.orders).index, aboard)))
         assert number == len(trips) <= truck["trips"]
         assert trips == sorted(trips), "a truck makes its most urgent load first"
@@ -253,6 +255,35 @@ class Audit:
                 assert len(self.trips[truck["name"]]) == truck["trips"], "a trip is spare"
             self.waiting.append(order)
 
+    def swaps(self):
+        """No waiting order could join a load, as it is or after it swaps trucks with another."""
+        fits = functools.cache(self.fits)
+        for order in self.waiting:
+            here = self.places[self.orders[order][0]]
+            for truck, aboard in self.loads:
+                km = max(km_between(here, self.places[self.orders[each][0]]) for each in aboard)
+                if round(km, 3) > self.cooperative["nearby_km"]:
+                    continue
+                larger = (*aboard, order)
+                assert not fits(truck, larger), f"order {order} could join {aboard}"
+                for other_truck, others in self.loads:
+                    can_swap = fits(truck, others) and fits(other_truck, larger)
+                    assert not can_swap, f"order {order} could join {aboard}, swapped with {others}"
+
+    def fits(self, truck_name, numbers):
+        """Follows what the orders still lack, through every way to give out the compartments."""
+        truck = self.trucks[truck_name]
+        feeds = [self.feeds[self.orders[number][1]] for number in numbers]
+        minimums = tuple(self.orders[number][2] for number in numbers)
+        ways = {minimums} if sum(minimums) <= truck["max_kg"] else set()
+        for compartment in truck["compartments"]:
+            ways = {
+                (*way[:at], max(way[at] - capacity(compartment, feed), 0), *way[at + 1 :])
+                for way in ways
+                for at, feed in enumerate(feeds)
+            }
+        return (0,) * len(numbers) in ways
+
 
 def generate_odd(rng, order_count, truck_count):
     """A day at the edges of what the files allow, with many ties."""
@@ -284,6 +315,10 @@ def audit_day(seed, **shape):
     audit = Audit(cooperative, orders)
     audit.printout(output)
     assert audit.delivered
+
+    # Trying every way is too slow on larger trucks.
+    if shape["most_compartments"] <= 7:
+        audit.swaps()
     return cooperative, orders, output
 
 
@@ -338,6 +373,9 @@ if __name__ == "__main__":
         day = audit_day(seed, order_count=30, truck_count=3, most_compartments=7)
         if seed < 3:
             check_the_audit(*day)
+    for seed in range(40, 60):
+        audit_day(seed, order_count=80, truck_count=6, most_compartments=7)
+    audit_day(60, order_count=400, truck_count=25, most_compartments=6)
     audit_day(100, order_count=500, truck_count=30, most_compartments=10)
     audit_day(101, order_count=60, truck_count=2, most_compartments=30)
     audit_day(102, order_count=1500, truck_count=80, most_compartments=10)
@@ -345,7 +383,9 @@ if __name__ == "__main__":
     audit_tight_day(1, least_litres=1_000, most_litres=3_000)
     for seed in range(300):
         day = generate_odd(random.Random(seed), order_count=12, truck_count=seed % 4)
-        Audit(*day).printout(plan(*day))
+        audit = Audit(*day)
+        audit.printout(plan(*day))
+        audit.swaps()
 
     # The largest truck that the files allow, with the densest feed.
     for seed in range(3):

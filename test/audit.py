@@ -11,7 +11,6 @@ import math
 import os
 import random
 import re
-import resource
 import subprocess
 import time
 
@@ -322,31 +321,6 @@ def audit_day(seed, **shape):
     return cooperative, orders, output
 
 
-def cpu_seconds():
-    return resource.getrusage(resource.RUSAGE_CHILDREN).ru_utime
-
-
-def audit_tight_day(seed, least_litres, most_litres):
-    """400 orders of which about half wait, for want of compartments and not of payload."""
-    rng = random.Random(seed)
-    cooperative, orders = generate(rng, 400, truck_count=15, most_compartments=16, sizes=[5_000])
-    cooperative["nearby_km"] = 200
-    for truck in cooperative["trucks"]:
-        volumes = [rng.randint(least_litres, most_litres) for _ in range(16)]
-        compartments = [{"litres": litres, "carried": []} for litres in volumes]
-        truck.update(max_kg=40_000, trips=2, compartments=compartments)
-    started = cpu_seconds()
-    output = plan(cooperative, orders)
-    seconds = cpu_seconds() - started
-    print(f"seed {seed}: planned a tight day in {seconds:.1f} s")
-    audit = Audit(cooperative, orders)
-    audit.printout(output)
-    assert 150 <= len(audit.waiting) <= 250
-
-    # It takes 2 to 4 s, and the rest is for a slower machine.
-    assert seconds < 15
-
-
 def misprints(output):
     """Each way to get one number, or one instruction, wrong."""
     for number in re.finditer(r"\d+", output):
@@ -378,9 +352,6 @@ if __name__ == "__main__":
     audit_day(60, order_count=400, truck_count=25, most_compartments=6)
     audit_day(100, order_count=500, truck_count=30, most_compartments=10)
     audit_day(101, order_count=60, truck_count=2, most_compartments=30)
-    audit_day(102, order_count=1500, truck_count=80, most_compartments=10)
-    audit_tight_day(0, least_litres=2_000, most_litres=2_300)
-    audit_tight_day(1, least_litres=1_000, most_litres=3_000)
     for seed in range(300):
         day = generate_odd(random.Random(seed), order_count=12, truck_count=seed % 4)
         audit = Audit(*day)

@@ -204,10 +204,24 @@ fn Board.place_all(edit self, members: [Int]) -> Bool {
 // The groups at `joined` and `partner` exchange trucks, and become `larger` and `moved`.
 data Swap { joined: Int, larger: Group, partner: Int, moved: Group }
 
+// Each keeps all of its orders, the first gains this one, and both keep the rules of a group.
+spec fn Board.allows(self, swap: Swap, order: Int) -> Bool {
+  joined = @groups.get(swap.joined) else return false
+  partner = @groups.get(swap.partner) else return false
+  joined.truck != partner.truck
+    and swap.larger.truck == partner.truck
+    and swap.larger.members == joined.members + [order]
+    and swap.larger.is_valid(@trucks, @orders, @nearby_km)
+    and swap.moved.truck == joined.truck
+    and swap.moved.members == partner.members
+    and swap.moved.is_valid(@trucks, @orders, @nearby_km)
+}
+
 // Finds the nearest group that can take an order by swapping trucks with another. Its partner is on
 // the first truck that will do, and is the least urgent there that will.
 fn Board.find_swap(self, order: Int) -> Swap? {
   proved require 0 <= order < @orders.size
+  claim if result is some(found) { @allows(found, order) }
 
   needs = @groups.map(each => screening.needed_by(each.members, @orders))
   positions = List.filled_by(@groups.size, at => at)

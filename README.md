@@ -1,8 +1,9 @@
 # feedtruck
 
 Fits farms' bulk feed orders into trucks' compartments. It combines nearby orders into loads,
-adjusts each quantity within its agreed range, and sets the unloading order. It prints a ticket for
-each load, with its cleanouts, and then the orders left waiting.
+adjusts each quantity within its agreed range, and sets the unloading order. Before an order waits,
+it tries swapping two loads' trucks to make room. It prints a ticket for each load, with its
+cleanouts, and then the orders left waiting.
 
     stet build
     tmp/main example/cooperative.json example/orders.csv
@@ -55,6 +56,7 @@ urgent first. Empty rows below the header, such as `;;;;`, are skipped.
 - An order waits only if at least as many more urgent orders are loaded as there are trips that
   could carry it. They needn't be on those trips.
 - No step of the planner takes an order's place away without giving it another.
+- Two loads that swap trucks each keep all of their orders.
 
 **Where the proofs stop.** They start from the files as they were read, and end at the plan, before
 it's printed. They cover the runs that finish. The searches are proved to give a route and
@@ -65,9 +67,13 @@ to end: indexes and overflow are still checked as it runs.
 - Reading the files and printing the plan. test/audit.py shares no code with the program. It checks
   every number and instruction in the printout, on generated days of up to 1,500 orders and on days
   at the limits of what the files allow.
+- That empty rows change nothing, and that no other row is skipped.
 - That distances are right and the same both ways, against other formulas.
-- That an order joins a load that has room for it, which load and truck it prefers, and that a truck
-  makes its most urgent load first.
+- That on trucks of up to 16 compartments, no order waits while it could join a load, as that load
+  is or after it swaps trucks with one other. On small trucks, finished plans are checked by trying
+  every way. Large ones are checked with loads that are known to fit.
+- Which load, truck and swap an order prefers, and that a truck makes its most urgent load first.
+- That a day of 400 orders, with half of them waiting, takes seconds (test/busy_days.py).
 - That adding an order at the bottom of the list never makes an earlier one wait.
 - How a shortage of weight is shared, that an order's compartments are filled to the same level, and
   that a trip visits each farm once.

@@ -8,9 +8,11 @@ None.
 2. A truck never carries more than its weight limit.
 3. A farm never gets less or more than the range that it agreed to.
 4. A feed never follows one that it's forbidden to follow, in a compartment or in the pipe, without
-   a cleanout between. That holds from one trip to the next, too. Another feed in between is not a
-   cleanout: if C may not follow A, then A, B, C needs one.
-5. No order is lost, split or delivered twice: it's on one load, or it's listed as waiting.
+   a cleanout between. That holds from one trip to the next and from one day to the next, and only a
+   cleanout on a trip that was made counts. Another feed in between is not a cleanout: if C may not
+   follow A, then A, B, C needs one.
+5. No order is lost, split or delivered twice: it's on one printed ticket, or it's cancelled, or
+   it's listed as waiting, both in the printout and in the saved file.
 6. Only farms that are near each other share a load.
 7. A truck makes no more trips than it has, and no order waits while a spare trip could carry it.
 8. An order that has a place may be moved to another load or truck, but is never left waiting, even
@@ -21,6 +23,10 @@ None.
 10. No order waits while it could join a load, as that load is or after it swaps trucks with one
     other, on trucks of up to 16 compartments. The cooperative has no larger truck.
 11. Empty rows never change a plan, and no row with anything in it is skipped.
+12. No existing file is ever changed. Tomorrow's file is saved whole or not at all, a run that's
+    refused saves nothing, and saving never changes the tickets.
+13. `--made` never changes the plan. Rules 7, 8 and 10 are about that plan, and not about the trips
+    that were made.
 
 ## Other rules
 - Orders are placed as they're listed. When loads are moved about for one, the orders that wait are
@@ -55,5 +61,11 @@ None.
 - Below the orders' header, a row whose cells are all empty or only spaces is skipped, however many
   cells it has. It still counts in line numbers. A tab isn't a space, and in a file that's separated
   by commas, `;;;;` is a cell with something in it.
+- Spaces around a waiting order's number, farm or feed are ignored, as they are in the CSV. So are
+  those around a number in `delivered`. Otherwise numbers have to match exactly: 7 isn't 007.
+- All of `waiting` is checked, even an order that's cancelled or that the CSV gives a new range.
+- A mistake in the cooperative's file is reported first, then one in `--cancel`, in the CSV, in
+  `--made`, and last a file that can't be saved.
+- The saved file gives each truck's `trips`, even if today's left it out. `--made` doesn't lower it.
 - Weights, volumes and densities are whole numbers from 1 to a billion. Capacity is rounded down.
 - A truck has at most 1,000 compartments.

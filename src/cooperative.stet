@@ -1,4 +1,5 @@
-// The cooperative's feeds, farms and trucks, and how they're read from JSON.
+// The cooperative's feeds, farms and trucks, the orders that an earlier day left, and how they're
+// read from JSON.
 import json { Json }
 import ./location { Location }
 
@@ -31,12 +32,15 @@ pub data Truck {
   compartments: Compartments,
 }
 
+pub data WaitingOrder { order: Name, farm: Text, feed: Text, min_kg: Amount, max_kg: Amount }
+
 pub data Cooperative is Json {
   mill: Location,
   nearby_km: u32,
   feeds: List<Feed>,
   farms: List<Farm>,
   trucks: List<Truck>,
+  waiting: List<WaitingOrder> = [],  // the most urgent first
 }
 
 // A mistake in one of the dispatcher's files.
@@ -44,7 +48,8 @@ pub data InvalidInput { message: Text }
 
 pub fn parse(text: Str) -> Cooperative {
   cooperative = json.decode_strict<Cooperative>(text) catch e {
-    fail InvalidInput { message: "{e}" }
+    number = waiting_order_at(e.path, text) else fail InvalidInput { message: "{e}" }
+    fail InvalidInput { message: "waiting order {number}: {e}" }
   }
 
   check_distinct("feeds", cooperative.feeds.map(feed => feed.name[..]))
@@ -62,6 +67,13 @@ pub fn parse(text: Str) -> Cooperative {
   }
 
   cooperative
+}
+
+// The number of the waiting order that a path such as waiting[3].min_kg leads into.
+fn waiting_order_at(path: Str, text: Str) -> Name? {
+  (digits, _) = (try path.strip_prefix("waiting[")).cut(']')
+  file = json.parse(text) catch _ { return none }
+  Name.of(try file.at("waiting").item(try digits.parse_digits(10)).at("order").as_text())
 }
 
 fn check_distinct(kind: Str, names: [Str]) {

@@ -9,18 +9,21 @@ import ./report
 
 // Fits feed orders into trucks, and prints the loading tickets and the orders left waiting.
 data Options {
-  cooperative: cli.File,  // a JSON file of feeds, farms and trucks
+  cooperative: cli.File,  // a JSON file of feeds, farms, trucks and waiting orders
   orders: cli.File,  // a CSV file of order, farm, feed, min_kg and max_kg, the most urgent first
 }
 
 Options is cli.Cli { cooperative as "COOPERATIVE", orders as "ORDERS" }
 
 fn tickets(options: Options) -> Text {
-  day = cooperative.parse(io.read_text(options.cooperative.path())) catch InvalidInput(e) {
+  (day, waiting) = {
+    known = cooperative.parse(io.read_text(options.cooperative.path()))
+    (known, orders.waiting(known))
+  } catch InvalidInput(e) {
     fail InvalidInput { message: "in the cooperative's file, {e.message}" }
   }
 
-  wanted = orders.parse(io.read_text(options.orders.path()), day) catch InvalidInput(e) {
+  wanted = orders.parse(io.read_text(options.orders.path()), day, waiting) catch InvalidInput(e) {
     fail InvalidInput { message: "in the orders, {e.message}" }
   }
 

@@ -94,7 +94,7 @@ test "a damaged file is refused or planned, with no crash" (in_orders: Bool, at:
   which = if in_orders { 1 } else { 0 }
   texts[which] = damage(texts[which], at, byte)
   day = cooperative.parse(texts[0]) catch _ { return }
-  wanted = orders.parse(texts[1], day) catch _ { return }
+  wanted = orders.parse(texts[1], day, []) catch _ { return }
   expect report.write(plan.make(day, wanted), day.mill).contains("== Totals")
 }
 
@@ -328,4 +328,90 @@ test "a load that's swapped is cleaned of its new truck's earlier trip" with sce
     "4,Le Goff,medicated,5000,5000",
   ]
   expect_tickets(2, "[]", rows, tickets)
+}
+
+// One truck, to follow from day to day. `more` is any further fields, each followed by a comma.
+fn one_truck(name: Str = "Iveco", trips: Int = 1, more: Str = "") -> Text {
+  file = `
+    {
+      MORE
+      "mill": { "latitude": 48.178, "longitude": -2.754 },
+      "nearby_km": 20,
+      "feeds": [
+        { "name": "dairy", "kg_per_m3": 650, "never_after": ["medicated"] },
+        { "name": "pig", "kg_per_m3": 600, "never_after": ["medicated"] },
+        { "name": "medicated", "kg_per_m3": 580, "never_after": [] }
+      ],
+      "farms": [
+        { "name": "Kerbrat", "location": { "latitude": 48.302, "longitude": -2.701 } },
+        { "name": "Le Goff", "location": { "latitude": 48.234, "longitude": -2.732 } },
+        { "name": "Pen ar Hoat", "location": { "latitude": 48.012, "longitude": -3.021 } },
+        { "name": "Trebry", "location": { "latitude": 48.05, "longitude": -2.35 } }
+      ],
+      "trucks": [
+        {
+          "name": "NAME", "max_kg": 9000, "trips": TRIPS, "pipe_carried": [],
+          "compartments": [{ "litres": 9000, "carried": [] }, { "litres": 5000, "carried": [] }]
+        }
+      ]
+    }
+    `
+  file.replace("NAME", name).replace("TRIPS", "{trips}").replace("MORE", more)
+}
+
+fn write_orders(path: Str, rows: [Text]) {
+  write_file(path, "order,farm,feed,min_kg,max_kg\n{rows.map(row => "{row}\n").join("")}")
+}
+
+fn refusal(exit_code: u8, message: Str) -> CommandResult {
+  CommandResult { exit_code, stderr: "feedtruck: {message}\n" }
+}
+
+const two_waiting = `
+  "waiting": [
+    { "order": "301", "farm": "Kerbrat", "feed": "pig", "min_kg": 18000, "max_kg": 20000 },
+    { "order": "302", "farm": "Trebry", "feed": "dairy", "min_kg": 6000, "max_kg": 7000 }
+  ],
+  `
+
+test "a waiting order that's given a smaller range is loaded first" with scenarios {
+  tickets = """
+    == Iveco, trip 1: 8000 of 9000 kg, about 29 km
+    Compartment  First  Feed    kg  Full  Order  Farm     Traces afterward
+    1 (9000 L)   -      pig   5142   95%  301    Kerbrat  pig
+    2 (5000 L)   -      pig   2858   95%  301    Kerbrat  pig
+
+    Unload  First  Farm     Order  Feed    kg  Agreed kg  From
+    1       -      Kerbrat  301    pig   8000  7000-8000  1, 2
+    Pipe's traces afterward: pig
+
+    == Waiting
+    Order  Farm         Feed   Agreed kg  Why
+    302    Trebry       dairy  6000-7000  no room on today's trips
+    303    Pen ar Hoat  dairy  5000-5500  no room on today's trips
+
+    == Totals
+    Loads: 1, with 8000 kg
+    Orders: 1 loaded, 2 waiting
+    Cleanouts: 0 of compartments, 0 of pipes
+
+    """
+  with_tool(() => {
+    write_file("coop", one_truck(more: two_waiting))
+    write_orders("orders", ["303,Pen ar Hoat,dairy,5000,5500", "301,Kerbrat,pig,7000,8000"])
+    expect run_command("coop orders") == CommandResult { stdout: tickets }
+  })
+}
+
+test "a mistake about a waiting order names it and its file" with scenarios {
+  with_tool(() => {
+    write_file("coop", one_truck(more: two_waiting))
+    write_orders("orders", ["303,Pen ar Hoat,dairy,5000,5500", "301,Le Goff,pig,7000,8000"])
+    clash = `order 301 is already waiting, with farm "Kerbrat" and feed "pig"`
+    expect run_command("coop orders") == refusal(1, "in the orders, line 3: {clash}")
+
+    write_file("coop", one_truck(more: two_waiting.replace("dairy", "hay")))
+    expect run_command("coop orders")
+      == refusal(1, `in the cooperative's file, waiting order 302: unknown feed "hay"`)
+  })
 }

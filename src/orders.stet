@@ -1,7 +1,7 @@
-// The day's orders, and how they're read from CSV.
+// The day's orders, and how they're read from the cooperative's waiting list and from CSV.
 import csv
 import json
-import ./cooperative { Amount, Cooperative, Farm, Feed, InvalidInput, Name }
+import ./cooperative { Amount, Cooperative, Farm, Feed, InvalidInput, Name, WaitingOrder }
 
 pub data Order { id: Name, farm: Farm, feed: Feed, min_kg: Amount, max_kg: Amount }
   where min_kg <= max_kg
@@ -9,9 +9,33 @@ pub data Order { id: Name, farm: Farm, feed: Feed, min_kg: Amount, max_kg: Amoun
 data Row { order: Name, farm: Text, feed: Text, min_kg: Text, max_kg: Text }
 Row is csv.Csv
 
-// Returns the orders as they're listed, which is the most urgent first.
-pub fn parse(text: Str, known: Cooperative) -> List<Order> {
-  parse_rows(text, known) catch e {
+// The orders that an earlier day left waiting, checked as rows of the CSV are.
+pub fn waiting(known: Cooperative) -> List<Order> {
+  var orders = List<Order>(), ids = Set<Text>()
+  for listed in known.waiting {
+    row = Row.of(listed)
+    place = "waiting order {row.order}"
+    if not ids.add(row.order) { fail mistake(place, "it's listed twice") }
+    orders.push(row.to_order(known, place))
+  }
+
+  orders
+}
+
+fn Row.of(listed: WaitingOrder) -> Row {
+  Row {
+    order: listed.order.trim(),
+    farm: listed.farm.trim(),
+    feed: listed.feed.trim(),
+    min_kg: "{listed.min_kg}",
+    max_kg: "{listed.max_kg}",
+  }
+}
+
+// Returns the day's orders, the most urgent first: those that were waiting, and then the CSV's as
+// they're listed. A row for an order that was waiting only changes its range.
+pub fn parse(text: Str, known: Cooperative, waiting: [Order]) -> List<Order> {
+  parse_rows(text, known, waiting) catch e {
     match e {
       csv.ParseError(problem) => fail InvalidInput { message: "{problem}" }
       csv.RecordError(problem) => fail InvalidInput { message: "{problem}" }
@@ -20,24 +44,26 @@ pub fn parse(text: Str, known: Cooperative) -> List<Order> {
   }
 }
 
-fn parse_rows(text: Str, known: Cooperative) -> List<Order> {
+fn parse_rows(text: Str, known: Cooperative, waiting: [Order]) -> List<Order> {
   // A French spreadsheet separates its cells with semicolons. Empty rows could sway the guess.
   separator = csv.guess_separator(blank_empty_rows(blank_empty_rows(text, ','), ';'))
   filled = blank_empty_rows(text, separator)
   var reader = csv.named_reader(filled, separator)
   reader.rename_columns(name => name.trim().lower_ascii())
   for column in csv.column_names<Row>() {
-    if not reader.names.has(column) { fail mistake(1, "there's no column named {column}") }
+    if not reader.names.has(column) { fail mistake("line 1", "there's no column named {column}") }
   }
 
-  var orders = List<Order>(), ids = Set<Text>()
+  var orders = copy waiting, ids = Set<Text>()
   while reader.next() {
     row = reader.decode<Row>(csv.RecordOptions { trim_cells: true })
-    if not ids.add(row.order) {
-      fail mistake(reader.line, "order {row.order} is listed twice")
+    place = "line {reader.line}"
+    if not ids.add(row.order) { fail mistake(place, "order {row.order} is listed twice") }
+    if waiting.find_where(order => order.id == row.order) is some(turn) {
+      orders[turn] = row.change_range(waiting[turn], place)
+    } else {
+      orders.push(row.to_order(known, place))
     }
-
-    orders.push(row.to_order(known, reader.line))
   }
 
   orders
@@ -61,23 +87,36 @@ fn blank_empty_rows(text: Str, separator: csv.Separator) -> Text {
   lines.join("\n")
 }
 
-fn Row.to_order(self, known: Cooperative, line: Int) -> Order {
+fn Row.to_order(self, known: Cooperative, place: Str) -> Order {
   farm = known.farms.first_where(listed => listed.name == @farm)
-    else fail mistake(line, "unknown farm {json.quote(@farm)}")
+    else fail mistake(place, "unknown farm {json.quote(@farm)}")
   feed = known.feeds.first_where(listed => listed.name == @feed)
-    else fail mistake(line, "unknown feed {json.quote(@feed)}")
-  min_kg = parse_kg(@min_kg, "min_kg", line)
-  max_kg = parse_kg(@max_kg, "max_kg", line)
-  if min_kg > max_kg { fail mistake(line, "min_kg is above max_kg") }
+    else fail mistake(place, "unknown feed {json.quote(@feed)}")
+  @order_for(farm, feed, place)
+}
+
+fn Row.change_range(self, waiting: Order, place: Str) -> Order {
+  if @farm != waiting.farm.name or @feed != waiting.feed.name {
+    wanted = "farm {json.quote(waiting.farm.name)} and feed {json.quote(waiting.feed.name)}"
+    fail mistake(place, "order {@order} is already waiting, with {wanted}")
+  }
+
+  @order_for(waiting.farm, waiting.feed, "{place}, order {@order}")
+}
+
+fn Row.order_for(self, farm: Farm, feed: Feed, place: Str) -> Order {
+  min_kg = parse_kg(@min_kg, "min_kg", place)
+  max_kg = parse_kg(@max_kg, "max_kg", place)
+  if min_kg > max_kg { fail mistake(place, "min_kg is above max_kg") }
   Order { id: @order, farm, feed, min_kg, max_kg }
 }
 
 // Takes only digits, since "5.000" may mean five kilograms or five tonnes.
-fn parse_kg(cell: Str, column: Str, line: Int) -> Amount {
+fn parse_kg(cell: Str, column: Str, place: Str) -> Amount {
   if cell.parse_digits(10) is some(number) and Amount.of(number) is some(kg) { return kg }
-  fail mistake(line, "{column} must be from 1 to 1000000000, in digits alone")
+  fail mistake(place, "{column} must be from 1 to 1000000000, in digits alone")
 }
 
-fn mistake(line: Int, problem: Str) -> InvalidInput {
-  InvalidInput { message: "line {line}: {problem}" }
+fn mistake(place: Str, problem: Str) -> InvalidInput {
+  InvalidInput { message: "{place}: {problem}" }
 }

@@ -3,7 +3,7 @@ import random
 const example: Str = embed "../example/cooperative.json"
 const header = "order,farm,feed,min_kg,max_kg\n"
 
-fn read_orders(text: Str) -> List<Order> { parse(text, cooperative.parse(example)) }
+fn read_orders(text: Str) -> List<Order> { parse(text, cooperative.parse(example), []) }
 
 fn complaint(rows: Str) -> Text {
   _ = read_orders("{header}{rows}") catch e { return e.message }
@@ -106,4 +106,75 @@ test "a row with anything in any cell isn't skipped" {
 
 test "an empty row above the header is still refused" {
   expect outcome(",,,,\n{header}").1 == "line 1: there's no column named order"
+}
+
+// The example's cooperative, with these orders waiting.
+fn with_waiting(entries: [Text]) -> Cooperative {
+  cooperative.parse(example.replace(`"trucks"`, "\"waiting\": [{entries.join(", ")}], \"trucks\""))
+}
+
+const waits_7 = `{ "order": "7", "farm": "Kerbrat", "feed": "pig", "min_kg": 10, "max_kg": 20 }`
+const waits_3 = `{ "order": "3", "farm": "Kerbrat", "feed": "dairy", "min_kg": 30, "max_kg": 40 }`
+
+// Each of the day's orders with its range, or what's said to be wrong.
+fn merged(entries: [Text], rows: Str) -> Text {
+  {
+    known = with_waiting(entries)
+    orders = parse("{header}{rows}", known, waiting(known))
+    orders.map(order => "{order.id}: {order.min_kg}-{order.max_kg}").join(", ")
+  } catch e {
+    e.message
+  }
+}
+
+test "waiting orders come first, as they're listed" {
+  expect merged([waits_7, waits_3], "1,Kerbrat,pig,1,2") == "7: 10-20, 3: 30-40, 1: 1-2"
+  expect merged([waits_7, waits_3], "") == "7: 10-20, 3: 30-40"
+}
+
+test "a row changes a waiting order's range, and the order keeps its turn" {
+  rows = "1,Kerbrat,pig,1,2\n3,Kerbrat,dairy,5,6\n7,Kerbrat,pig,8,9"
+  expect merged([waits_7, waits_3], rows) == "7: 8-9, 3: 5-6, 1: 1-2"
+}
+
+test "spaces don't make a waiting order a different one" {
+  spaced = waits_7.replace(`"7"`, `" 7 "`).replace("Kerbrat", "Kerbrat ").replace("pig", " pig")
+  expect merged([spaced], "7,Kerbrat,pig,8,9") == "7: 8-9"
+  expect merged([waits_7, spaced], "") == "waiting order 7: it's listed twice"
+}
+
+test "a row can't give a waiting order another farm or feed" {
+  other = each("Pen ar Hoat,pig", "Kerbrat,dairy", "Nowhere,pig", "Kerbrat,hay")
+  expect merged([waits_7], "1,Kerbrat,pig,1,2\n7,{other},8,9")
+    == `line 3: order 7 is already waiting, with farm "Kerbrat" and feed "pig"`
+}
+
+test "a waiting order gets at most one new range, which is checked" {
+  expect merged([waits_7], "7,Kerbrat,pig,8,9\n7,Kerbrat,pig,8,9")
+    == "line 3: order 7 is listed twice"
+  expect merged([waits_7], "7,Kerbrat,pig,9,8") == "line 2, order 7: min_kg is above max_kg"
+}
+
+fn waiting_complaint(before: Str, after: Str) -> Text {
+  merged([waits_3, waits_7.replace(before, after)], "")
+}
+
+test "a mistake in a waiting order is reported with its number" {
+  expect waiting_complaint("Kerbrat", "Nowhere") == `waiting order 7: unknown farm "Nowhere"`
+  expect waiting_complaint("pig", "hay") == `waiting order 7: unknown feed "hay"`
+  expect waiting_complaint("10", "21") == "waiting order 7: min_kg is above max_kg"
+  expect waiting_complaint("7", "3") == "waiting order 3: it's listed twice"
+  expect waiting_complaint(`, "max_kg": 20`, "")
+    == `waiting order 7: "waiting[1].max_kg": is needed`
+  expect waiting_complaint("max_kg", "most").starts_with(`waiting order 7: "waiting[1]": `)
+}
+
+test "a waiting order's weight has to be a plain number in range" {
+  kg = each("0", "-1", "5.000", "1e1", `"10"`, "null", "1000000001", "99999999999999999999")
+  expect waiting_complaint("10", kg).starts_with(`waiting order 7: "waiting[1].min_kg": `)
+}
+
+test "a waiting order's number has to be text that can be printed" {
+  number = each("7", `" "`, `"7\n8"`)
+  expect waiting_complaint(`"7"`, number).starts_with(`"waiting[1].order": `)
 }

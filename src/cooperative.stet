@@ -41,6 +41,7 @@ pub data Cooperative is Json {
   farms: List<Farm>,
   trucks: List<Truck>,
   waiting: List<WaitingOrder> = [],  // the most urgent first
+  delivered: List<Text> = [],        // the numbers of the orders on the last run's tickets
 }
 
 // A mistake in one of the dispatcher's files.
@@ -74,6 +75,11 @@ fn waiting_order_at(path: Str, text: Str) -> Name? {
   (digits, _) = (try path.strip_prefix("waiting[")).cut(']')
   file = json.parse(text) catch _ { return none }
   Name.of(try file.at("waiting").item(try digits.parse_digits(10)).at("order").as_text())
+}
+
+// Spaces are ignored, as they are around the number in an order.
+pub fn Cooperative.has_delivered(self, number: Str) -> Bool {
+  @delivered.any(listed => listed.trim() == number)
 }
 
 fn check_distinct(kind: Str, names: [Str]) {

@@ -16,6 +16,7 @@ pub fn waiting(known: Cooperative) -> List<Order> {
     row = Row.of(listed)
     place = "waiting order {row.order}"
     if not ids.add(row.order) { fail mistake(place, "it's listed twice") }
+    if known.has_delivered(row.order) { fail mistake(place, "it was already delivered") }
     orders.push(row.to_order(known, place))
   }
 
@@ -59,6 +60,10 @@ fn parse_rows(text: Str, known: Cooperative, waiting: [Order]) -> List<Order> {
     row = reader.decode<Row>(csv.RecordOptions { trim_cells: true })
     place = "line {reader.line}"
     if not ids.add(row.order) { fail mistake(place, "order {row.order} is listed twice") }
+    if known.has_delivered(row.order) {
+      fail mistake(place, "order {row.order} was already delivered")
+    }
+
     if waiting.find_where(order => order.id == row.order) is some(turn) {
       orders[turn] = row.change_range(waiting[turn], place)
     } else {

@@ -108,9 +108,10 @@ test "an empty row above the header is still refused" {
   expect outcome(",,,,\n{header}").1 == "line 1: there's no column named order"
 }
 
-// The example's cooperative, with these orders waiting.
+// The example's cooperative, with these orders waiting, after it delivered 90 and 91.
 fn with_waiting(entries: [Text]) -> Cooperative {
-  cooperative.parse(example.replace(`"trucks"`, "\"waiting\": [{entries.join(", ")}], \"trucks\""))
+  fields = `"waiting": [ENTRIES], "delivered": ["90", " 91 "], "trucks"`
+  cooperative.parse(example.replace(`"trucks"`, fields.replace("ENTRIES", entries.join(", "))))
 }
 
 const waits_7 = `{ "order": "7", "farm": "Kerbrat", "feed": "pig", "min_kg": 10, "max_kg": 20 }`
@@ -177,4 +178,16 @@ test "a waiting order's weight has to be a plain number in range" {
 test "a waiting order's number has to be text that can be printed" {
   number = each("7", `" "`, `"7\n8"`)
   expect waiting_complaint(`"7"`, number).starts_with(`"waiting[1].order": `)
+}
+
+test "an order that was delivered is refused, in the CSV and in the waiting list" {
+  number = each("90", "91")
+  expect merged([], "1,Kerbrat,pig,1,2\n {number} ,Kerbrat,pig,1,2")
+    == "line 3: order {number} was already delivered"
+  expect waiting_complaint("7", number) == "waiting order {number}: it was already delivered"
+}
+
+test "a number that's only like a delivered one is accepted" {
+  number = each("9", "090", "901")
+  expect merged([], "{number},Kerbrat,pig,1,2") == "{number}: 1-2"
 }

@@ -47,6 +47,9 @@ pub data Cooperative is Json {
 // A mistake in one of the dispatcher's files.
 pub data InvalidInput { message: Text }
 
+// An option that doesn't suit the day's trucks or orders.
+pub data InvalidOption { message: Text }
+
 pub fn parse(text: Str) -> Cooperative {
   cooperative = json.decode_strict<Cooperative>(text) catch e {
     number = waiting_order_at(e.path, text) else fail InvalidInput { message: "{e}" }

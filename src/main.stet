@@ -1,8 +1,8 @@
-// feedtruck COOPERATIVE ORDERS
+// feedtruck [OPTIONS] COOPERATIVE ORDERS
 import cli
 import io
 import system
-import ./cooperative { InvalidInput }
+import ./cooperative { InvalidInput, InvalidOption }
 import ./orders
 import ./plan
 import ./report
@@ -11,9 +11,12 @@ import ./report
 data Options {
   cooperative: cli.File,  // a JSON file of feeds, farms, trucks and waiting orders
   orders: cli.File,  // a CSV file of order, farm, feed, min_kg and max_kg, the most urgent first
+  cancel: List<Text>,  // drop this order from the waiting list
 }
 
-Options is cli.Cli { cooperative as "COOPERATIVE", orders as "ORDERS" }
+Options is cli.Cli {
+  cooperative as "COOPERATIVE", orders as "ORDERS", cancel as "--cancel ORDER"
+}
 
 fn tickets(options: Options) -> Text {
   (day, waiting) = {
@@ -23,11 +26,12 @@ fn tickets(options: Options) -> Text {
     fail InvalidInput { message: "in the cooperative's file, {e.message}" }
   }
 
-  wanted = orders.parse(io.read_text(options.orders.path()), day, waiting) catch InvalidInput(e) {
+  (kept, cancelled) = orders.cancel(waiting, options.cancel)
+  wanted = orders.parse(io.read_text(options.orders.path()), day, kept) catch InvalidInput(e) {
     fail InvalidInput { message: "in the orders, {e.message}" }
   }
 
-  report.write(plan.make(day, wanted), day.mill)
+  report.write(plan.make(day, wanted), day.mill, cancelled)
 }
 
 fn main() -> u8 {
@@ -35,6 +39,7 @@ fn main() -> u8 {
   text = tickets(options) catch e {
     return match e {
       InvalidInput(mistake) => io.report(1, "feedtruck: {system.unquoted_line(mistake.message)}")
+      InvalidOption(mistake) => io.report(2, "feedtruck: {system.unquoted_line(mistake.message)}")
       io.Error(problem) => io.report(2, "feedtruck: {problem}")
     }
   }

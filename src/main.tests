@@ -95,7 +95,7 @@ test "a damaged file is refused or planned, with no crash" (in_orders: Bool, at:
   texts[which] = damage(texts[which], at, byte)
   day = cooperative.parse(texts[0]) catch _ { return }
   wanted = orders.parse(texts[1], day, []) catch _ { return }
-  expect report.write(plan.make(day, wanted), day.mill).contains("== Totals")
+  expect report.write(plan.make(day, wanted), day.mill, []).contains("== Totals")
 }
 
 // Plans these orders on a 6 t truck and a 12 t truck. `traces` is what their pipes and all but one
@@ -413,5 +413,43 @@ test "a mistake about a waiting order names it and its file" with scenarios {
     write_file("coop", one_truck(more: two_waiting.replace("dairy", "hay")))
     expect run_command("coop orders")
       == refusal(1, `in the cooperative's file, waiting order 302: unknown feed "hay"`)
+  })
+}
+
+test "cancelled orders are named in the totals, in the order that they waited" with scenarios {
+  totals = """
+    == Totals
+    Loads: 0, with 0 kg
+    Orders: 0 loaded, 0 waiting
+    Cleanouts: 0 of compartments, 0 of pipes
+    Cancelled: 301, 302
+
+    """
+  with_tool(() => {
+    write_file("coop", one_truck(more: two_waiting))
+    write_orders("orders", [])
+    expect run_command("coop orders --cancel 302 --cancel 301") == CommandResult { stdout: totals }
+  })
+}
+
+test "a row with a cancelled order's number is a new order, with a new turn" with scenarios {
+  with_tool(() => {
+    write_file("coop", one_truck(more: two_waiting))
+    write_orders("orders", ["301,Le Goff,medicated,7000,8000"])
+    tickets = run_command("coop orders --cancel 301").stdout
+    expect tickets.contains("301    Le Goff  medicated  7000-8000  no room on today's trips\n")
+    expect tickets.contains("Orders: 1 loaded, 1 waiting\n")
+    expect tickets.ends_with("Cancelled: 301\n")
+  })
+}
+
+test "only a waiting order can be cancelled, and only once" with scenarios {
+  with_tool(() => {
+    write_file("coop", one_truck(more: two_waiting))
+    write_orders("orders", ["303,Pen ar Hoat,dairy,5000,5500"])
+    expect run_command("coop orders --cancel 303")
+      == refusal(2, `--cancel "303": no such order is waiting`)
+    expect run_command("coop orders --cancel 301 --cancel 302 --cancel 301")
+      == refusal(2, `--cancel "301": it's given twice`)
   })
 }

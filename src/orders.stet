@@ -1,7 +1,9 @@
 // The day's orders, and how they're read from the cooperative's waiting list and from CSV.
 import csv
 import json
-import ./cooperative { Amount, Cooperative, Farm, Feed, InvalidInput, Name, WaitingOrder }
+import ./cooperative {
+  Amount, Cooperative, Farm, Feed, InvalidInput, InvalidOption, Name, WaitingOrder,
+}
 
 pub data Order { id: Name, farm: Farm, feed: Feed, min_kg: Amount, max_kg: Amount }
   where min_kg <= max_kg
@@ -31,6 +33,20 @@ fn Row.of(listed: WaitingOrder) -> Row {
     min_kg: "{listed.min_kg}",
     max_kg: "{listed.max_kg}",
   }
+}
+
+// Returns the orders that still wait and those that are cancelled, each in the order that they had.
+pub fn cancel(waiting: [Order], numbers: [Text]) -> (List<Order>, List<Order>) {
+  for at, number in numbers {
+    option = "--cancel {json.quote(number)}"
+    if numbers[..at].has(number) { fail InvalidOption { message: "{option}: it's given twice" } }
+    if not waiting.any(order => order.id == number) {
+      fail InvalidOption { message: "{option}: no such order is waiting" }
+    }
+  }
+
+  kept = waiting.filter(order => not numbers.has(order.id))
+  (kept, waiting.filter(order => numbers.has(order.id)))
 }
 
 // Returns the day's orders, the most urgent first: those that were waiting, and then the CSV's as

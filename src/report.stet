@@ -7,14 +7,14 @@ import ./plan { Plan, Reason, Waiting }
 import ./quantities { capacity_kg }
 import ./unloading
 
-pub fn write(plan: Plan, mill: Location) -> Text {
+pub fn write(plan: Plan, mill: Location, cancelled: [Order]) -> Text {
   var sections = List<Text>()
   for round in plan.rounds {
     for at, trip in round { sections.push(ticket(trip, at + 1, mill)) }
   }
 
   if not plan.waiting.is_empty() { sections.push(waiting_list(plan.waiting)) }
-  sections.push(totals(plan))
+  sections.push(totals(plan) + cancelled_line(cancelled))
   sections.join("\n")
 }
 
@@ -120,6 +120,11 @@ fn totals(plan: Plan) -> Text {
     + "Loads: {loads}, with {kg} kg\n"
     + "Orders: {deliveries} loaded, {plan.waiting.size} waiting\n"
     + "Cleanouts: {compartments} of compartments, {pipes} of pipes\n"
+}
+
+fn cancelled_line(cancelled: [Order]) -> Text {
+  if cancelled.is_empty() { return "" }
+  "Cancelled: {cancelled.map(order => order.id[..]).join(", ")}\n"
 }
 
 fn agreed_range(order: Order) -> Text { "{order.min_kg}-{order.max_kg}" }

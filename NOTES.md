@@ -66,6 +66,8 @@ None.
 - All of `waiting` is checked, even an order that's cancelled or that the CSV gives a new range.
 - A mistake in the cooperative's file is reported first, then one in `--cancel`, in the CSV, in
   `--made`, and last a file that can't be saved.
+- If the disk reports an error only once the whole file has its name, the run exits 2 with no
+  tickets, and the file stays. It's not removed, since it can't be told from another run's.
 - The saved file gives each truck's `trips`, even if today's left it out. `--made` doesn't lower it.
 - Weights, volumes and densities are whole numbers from 1 to a billion. Capacity is rounded down.
 - A truck has at most 1,000 compartments.

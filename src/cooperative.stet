@@ -1,5 +1,5 @@
 // The cooperative's feeds, farms and trucks, the orders that an earlier day left, and how they're
-// read from JSON.
+// read from JSON and written back.
 import json { Json }
 import ./location { Location }
 
@@ -34,7 +34,7 @@ pub data Truck {
 
 pub data WaitingOrder { order: Name, farm: Text, feed: Text, min_kg: Amount, max_kg: Amount }
 
-pub data Cooperative is Json {
+pub data Cooperative {
   mill: Location,
   nearby_km: u32,
   feeds: List<Feed>,
@@ -43,6 +43,8 @@ pub data Cooperative is Json {
   waiting: List<WaitingOrder> = [],  // the most urgent first
   delivered: List<Text> = [],        // the numbers of the orders on the last run's tickets
 }
+
+pub Cooperative is Json { is_saved = true }
 
 // A mistake in one of the dispatcher's files.
 pub data InvalidInput { message: Text }
@@ -72,6 +74,9 @@ pub fn parse(text: Str) -> Cooperative {
 
   cooperative
 }
+
+// The text of the file, indented so that the dispatcher can edit it.
+pub fn Cooperative.to_json(self) -> Text { json.pretty(json.encode(self)) + "\n" }
 
 // The number of the waiting order that a path such as waiting[3].min_kg leads into.
 fn waiting_order_at(path: Str, text: Str) -> Name? {

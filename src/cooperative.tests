@@ -41,3 +41,9 @@ test "a bad value or an unknown field is refused" {
   expect complaint("trips", "trip")
     == `"trucks[1]": line 34: trip isn't allowed here. Did you mean trips?`
 }
+
+test "a file that's written reads back the same" (mill: Location, name: Name, numbers: List<Text>) {
+  waiting = WaitingOrder { order: name, farm: name, feed: name, min_kg: 1, max_kg: 1_000_000_000 }
+  day = Cooperative { ..parse(example), mill, waiting: [waiting], delivered: numbers }
+  expect parse(day.to_json()) == day
+}

@@ -6,19 +6,25 @@ import ./cooperative { InvalidInput, InvalidOption }
 import ./orders
 import ./plan
 import ./report
+import ./tomorrow
 
 // Fits feed orders into trucks, and prints the loading tickets and the orders left waiting.
 data Options {
   cooperative: cli.File,  // a JSON file of feeds, farms, trucks and waiting orders
   orders: cli.File,  // a CSV file of order, farm, feed, min_kg and max_kg, the most urgent first
+  save: cli.File?,  // write tomorrow's cooperative file, which must not exist yet
   cancel: List<Text>,  // drop this order from the waiting list
 }
 
 Options is cli.Cli {
-  cooperative as "COOPERATIVE", orders as "ORDERS", cancel as "--cancel ORDER"
+  cooperative as "COOPERATIVE",
+  orders as "ORDERS",
+  save as "--save FILE",
+  cancel as "--cancel ORDER"
 }
 
-fn tickets(options: Options) -> Text {
+// Plans the day, saves tomorrow's file if that's asked for, and returns the tickets.
+fn run_day(options: Options) -> Text {
   (day, waiting) = {
     known = cooperative.parse(io.read_text(options.cooperative.path()))
     (known, orders.waiting(known))
@@ -31,12 +37,18 @@ fn tickets(options: Options) -> Text {
     fail InvalidInput { message: "in the orders, {e.message}" }
   }
 
-  report.write(plan.make(day, wanted), day.mill, cancelled)
+  printed = plan.make(day, wanted)
+  tickets = report.write(printed, day.mill, cancelled)
+  if options.save is some(file) {
+    io.save_new(file.path(), tomorrow.after(day, printed, wanted).to_json())
+  }
+
+  tickets
 }
 
 fn main() -> u8 {
   options = cli.read<Options>("feedtruck") catch e { return cli.report(e) }
-  text = tickets(options) catch e {
+  text = run_day(options) catch e {
     return match e {
       InvalidInput(mistake) => io.report(1, "feedtruck: {system.unquoted_line(mistake.message)}")
       InvalidOption(mistake) => io.report(2, "feedtruck: {system.unquoted_line(mistake.message)}")

@@ -8,6 +8,19 @@ import ./cooperative {
 pub data Order { id: Name, farm: Farm, feed: Feed, min_kg: Amount, max_kg: Amount }
   where min_kg <= max_kg
 
+// Each order's place among the day's, where 0 is the most urgent.
+pub type Turns { by_id: Map<Text, Int> }
+
+pub fn Turns.new(orders: [Order]) -> Turns {
+  var by_id = Map<Text, Int>()
+  for turn, order in orders { by_id[order.id] = turn }
+  Turns { by_id }
+}
+
+pub fn Turns.of(self, order: Order) -> Int {
+  @by_id.get(order.id) else panic("the order is one of the day's")
+}
+
 data Row { order: Name, farm: Text, feed: Text, min_kg: Text, max_kg: Text }
 Row is csv.Csv
 

@@ -7,6 +7,7 @@ import ./orders
 import ./plan
 import ./report
 import ./tomorrow
+import ./trips_made
 
 // Fits feed orders into trucks, and prints the loading tickets and the orders left waiting.
 data Options {
@@ -14,13 +15,15 @@ data Options {
   orders: cli.File,  // a CSV file of order, farm, feed, min_kg and max_kg, the most urgent first
   save: cli.File?,  // write tomorrow's cooperative file, which must not exist yet
   cancel: List<Text>,  // drop this order from the waiting list
+  made: List<Text>,  // this truck made only its first COUNT trips
 }
 
 Options is cli.Cli {
   cooperative as "COOPERATIVE",
   orders as "ORDERS",
   save as "--save FILE",
-  cancel as "--cancel ORDER"
+  cancel as "--cancel ORDER",
+  made as "--made TRUCK=COUNT"
 }
 
 // Plans the day, saves tomorrow's file if that's asked for, and returns the tickets.
@@ -37,7 +40,9 @@ fn run_day(options: Options) -> Text {
     fail InvalidInput { message: "in the orders, {e.message}" }
   }
 
-  printed = plan.make(day, wanted)
+  planned = plan.make(day, wanted)
+  made = trips_made.counts(options.made, day.trucks, planned)
+  printed = trips_made.keep(planned, made, wanted)
   tickets = report.write(printed, day.mill, cancelled)
   if options.save is some(file) {
     io.save_new(file.path(), tomorrow.after(day, printed, wanted).to_json())

@@ -15,7 +15,7 @@ import ./quantities { can_carry, has_same_room, is_fit, keeps_fit, renumbers_fit
 import ./touch_up
 import ./unloading
 
-pub type Reason = too_large | no_room
+pub type Reason = too_large | no_room | not_made
 pub data Waiting { order: Order, reason: Reason }
 
 // `rounds` has each truck's loads, in the order that it makes them.
@@ -92,9 +92,11 @@ spec fn has_only_nearby(load: Load, nearby_km: u32) -> Bool {
   }
 }
 
-// The dispatcher is told to split an order just when no truck could carry it.
+// The dispatcher is told to split an order just when no truck could carry it, and otherwise that
+// there's no room.
 spec fn Waiting.has_true_reason(self, trucks: [Truck]) -> Bool {
-  (@reason is :too_large) == every truck in trucks { not can_carry(truck, @order) }
+  @reason is not :not_made
+    and (@reason is :too_large) == every truck in trucks { not can_carry(truck, @order) }
 }
 
 // An order is loaded, unless a more urgent one is loaded for each trip that could carry it.

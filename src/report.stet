@@ -100,6 +100,7 @@ fn waiting_list(waiting: [Waiting]) -> Text {
 table explain(reason: Reason) -> Str {
   :too_large => "too large for any truck: split it"
   :no_room   => "no room on today's trips"
+  :not_made  => "trip not made"
 }
 
 fn totals(plan: Plan) -> Text {

@@ -96,7 +96,8 @@ def carry(traces, is_cleaned, feed):
     if is_cleaned:
         traces.clear()
     assert not clashes(traces, feed), f"{feed} follows {traces}"
-    traces.append(feed["name"])
+    if feed["name"] not in traces:
+        traces.append(feed["name"])
 
 
 def pipe_cost(carried, feeds):
@@ -141,8 +142,10 @@ class Audit:
             else:
                 self.ticket(title, body)
         assert sorted(self.delivered + self.waiting) == sorted(self.orders)
-        assert totals.splitlines() == [
-            "Totals",
+        assert totals.splitlines() == ["Totals", *self.totals()]
+
+    def totals(self):
+        return [
             f"Loads: {sum(map(len, self.trips.values()))}, with {self.kg} kg",
             f"Orders: {len(self.delivered)} loaded, {len(self.waiting)} waiting",
             f"Cleanouts: {self.compartment_cleanouts} of compartments, "

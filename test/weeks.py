@@ -1,0 +1,142 @@
+#!/usr/bin/env python3
+"""Runs one day after another from the saved files, and checks each against a dispatcher's books.
+
+The books are kept from the printed tickets alone, and never from a saved file.
+"""
+import json
+import os
+import random
+import re
+import subprocess
+from pathlib import Path
+
+from audit import Audit, generate, generate_odd, plan, rows
+
+NOT_MADE = "trip not made"
+
+
+def run(*arguments):
+    return subprocess.run([os.environ["PROGRAM"], *arguments], capture_output=True, text=True)
+
+
+def printout(*arguments):
+    result = run(*arguments)
+    assert (result.returncode, result.stderr) == (0, ""), result
+    return result.stdout
+
+
+def write_orders(orders):
+    lines = [",".join(map(str, (number, *order))) for number, order in orders.items()]
+    Path("today.csv").write_text("\n".join(["order,farm,feed,min_kg,max_kg", *lines]))
+
+
+def sections(output):
+    """The tickets, the rows of the waiting list, and the lines of the totals."""
+    *tickets, totals = [section.strip() for section in output.split("== ")[1:]]
+    waiting = []
+    if tickets and tickets[-1].startswith("Waiting\n"):
+        waiting = rows(tickets.pop().removeprefix("Waiting\n"))
+    return tickets, waiting, totals.splitlines()[1:]
+
+
+def draw_changes(rng, waiting, fresh):
+    """The numbers to cancel, and a CSV of fresh orders, new ranges and cancelled numbers."""
+    cancelled = [number for number in waiting if rng.random() < 0.15]
+    listed = list(fresh.items())
+    for number, (farm, feed, _, _) in waiting.items():
+        if fresh and rng.random() < 0.3:
+            other = rng.choice(list(fresh.values()))
+            listed.append((number, other if number in cancelled else (farm, feed, *other[2:])))
+    rng.shuffle(listed)
+    return cancelled, dict(listed)
+
+
+def audit_evening(output, morning, made, cooperative, orders, last_lines):
+    """Checks that just the trips that were made are printed, and returns what they left."""
+    planned, left, _ = sections(morning)
+    tickets, waiting, totals = sections(output)
+
+    def was_made(ticket):
+        name, number = re.match(r"(.+), trip (\d+):", ticket).groups()
+        return name not in made or int(number) <= made[name]
+
+    assert tickets == list(filter(was_made, planned))
+    books = Audit(cooperative, orders)
+    for ticket in tickets:
+        books.ticket(*ticket.split("\n", 1))
+
+    reasons, delivered = {row[0]: row[4] for row in left}, set(books.delivered)
+    books.waiting = [number for number in orders if number not in delivered]
+    assert waiting == [
+        [number, *orders[number][:2], "%d-%d" % orders[number][2:], reasons.get(number, NOT_MADE)]
+        for number in books.waiting
+    ]
+    assert totals == books.totals() + last_lines
+    return books
+
+
+def check_saved(path, books):
+    fields = ("order", "farm", "feed", "min_kg", "max_kg")
+    assert json.loads(Path(path).read_text()) == {
+        **books.cooperative,
+        "trucks": list(books.trucks.values()),
+        "waiting": [dict(zip(fields, (each, *books.orders[each]))) for each in books.waiting],
+        "delivered": sorted(books.delivered, key=list(books.orders).index),
+    }
+
+
+def audit_days(rng, cooperative, all_orders, days):
+    """Deals the orders out over the days. Returns how many trips weren't made."""
+    for old in Path().glob("day*.json"):
+        old.unlink()
+    Path("day0.json").write_text(json.dumps(cooperative))
+    waiting, not_made = {}, 0
+    for day in range(days):
+        today, tomorrow = f"day{day}.json", f"day{day + 1}.json"
+        cancelled, listed = draw_changes(rng, waiting, dict(list(all_orders.items())[day::days]))
+        write_orders(listed)
+        files = {path: Path(path).read_bytes() for path in (today, "today.csv")}
+        command = [*files, *(f"--cancel={each}" for each in rng.sample(cancelled, len(cancelled)))]
+        last_lines = [f"Cancelled: {', '.join(cancelled)}"] if cancelled else []
+
+        # The morning's tickets are those that retyping the traces and the orders would give.
+        orders = {each: waiting[each] for each in waiting if each not in cancelled} | listed
+        retyped = plan(cooperative, orders)
+        planned = Audit(cooperative, orders)
+        planned.printout(retyped)
+        morning = printout(*command)
+        assert morning.splitlines() == retyped.splitlines() + last_lines
+
+        made = {
+            name: rng.randint(0, len(trips))
+            for name, trips in planned.trips.items()
+            if rng.random() < 0.5
+        }
+        command += [f"--made={name}={count}" for name, count in made.items()]
+        evening = printout(*command, "--save", tomorrow)
+        assert evening == printout(*command), "saving changed the tickets"
+        books = audit_evening(evening, morning, made, cooperative, orders, last_lines)
+        check_saved(tomorrow, books)
+        assert all(Path(path).read_bytes() == before for path, before in files.items())
+
+        if listed.keys() & set(books.delivered):
+            again = run(tomorrow, "today.csv")
+            assert (again.returncode, again.stdout) == (1, "")
+            assert "already delivered" in again.stderr
+
+        cooperative = {**cooperative, "trucks": list(books.trucks.values())}
+        waiting = {number: orders[number] for number in books.waiting}
+        not_made += len(planned.loads) - len(books.loads)
+    return not_made
+
+
+if __name__ == "__main__":
+    not_made = 0
+    for seed in range(40):
+        rng = random.Random(seed)
+        not_made += audit_days(rng, *generate(rng, 100, truck_count=3, most_compartments=7), days=5)
+        not_made += audit_days(rng, *generate_odd(rng, 16, truck_count=seed % 4), days=4)
+    assert not_made > 100
+
+    rng = random.Random(40)
+    audit_days(rng, *generate(rng, 800, truck_count=25, most_compartments=6), days=2)

@@ -76,7 +76,11 @@ pub fn parse(text: Str) -> Cooperative {
 }
 
 // The text of the file, indented so that the dispatcher can edit it.
-pub fn Cooperative.to_json(self) -> Text { json.pretty(json.encode(self)) + "\n" }
+pub fn Cooperative.to_json(self) -> Text {
+  claim json.means(result, self)
+
+  json.pretty(json.encode(self)) + "\n"
+}
 
 // The number of the waiting order that a path such as waiting[3].min_kg leads into.
 fn waiting_order_at(path: Str, text: Str) -> Name? {

@@ -9,6 +9,9 @@ import ./report
 import ./tomorrow
 import ./trips_made
 
+// No existing file is ever changed.
+claim never uses files except [files.read, io.save_new]
+
 // Fits feed orders into trucks, and prints the loading tickets and the orders left waiting.
 data Options {
   cooperative: cli.File,  // a JSON file of feeds, farms, trucks and waiting orders
@@ -28,6 +31,12 @@ Options is cli.Cli {
 
 // Plans the day, saves tomorrow's file if that's asked for, and returns the tickets.
 fn run_day(options: Options) -> Text {
+  claim if options.save is none { io.save_new never called }
+  claim if succeeds and options.save is not none { io.save_new returned _ }
+
+  // A run that's refused saves nothing.
+  claim if fails { io.save_new never returned _ }
+
   (day, waiting) = {
     known = cooperative.parse(io.read_text(options.cooperative.path()))
     (known, orders.waiting(known))
@@ -52,6 +61,8 @@ fn run_day(options: Options) -> Text {
 }
 
 fn main() -> u8 {
+  claim before io.write_stdout(_) { run_day returned _ }
+
   options = cli.read<Options>("feedtruck") catch e { return cli.report(e) }
   text = run_day(options) catch e {
     return match e {

@@ -50,6 +50,15 @@ fn Row.of(listed: WaitingOrder) -> Row {
 
 // Returns the orders that still wait and those that are cancelled, each in the order that they had.
 pub fn cancel(waiting: [Order], numbers: [Text]) -> (List<Order>, List<Order>) {
+  claim if succeeds { is_permutation(result.0 + result.1, waiting) }
+  claim if succeeds {
+    every order in result.0 { not numbers.has(order.id) }
+  }
+
+  claim if succeeds {
+    every order in result.1 { numbers.has(order.id) }
+  }
+
   for at, number in numbers {
     option = "--cancel {json.quote(number)}"
     if numbers[..at].has(number) { fail InvalidOption { message: "{option}: it's given twice" } }
@@ -65,6 +74,8 @@ pub fn cancel(waiting: [Order], numbers: [Text]) -> (List<Order>, List<Order>) {
 // Returns the day's orders, the most urgent first: those that were waiting, and then the CSV's as
 // they're listed. A row for an order that was waiting only changes its range.
 pub fn parse(text: Str, known: Cooperative, waiting: [Order]) -> List<Order> {
+  claim if succeeds { begins_with(result, waiting) }
+
   parse_rows(text, known, waiting) catch e {
     match e {
       csv.ParseError(problem) => fail InvalidInput { message: "{problem}" }
@@ -74,7 +85,18 @@ pub fn parse(text: Str, known: Cooperative, waiting: [Order]) -> List<Order> {
   }
 }
 
+// Each order that was waiting has kept its turn, its farm and its feed.
+spec fn begins_with(orders: [Order], waiting: [Order]) -> Bool {
+  waiting.size <= orders.size and every turn, order in waiting {
+    orders[turn].id == order.id
+      and identical(orders[turn].farm, order.farm)
+      and orders[turn].feed == order.feed
+  }
+}
+
 fn parse_rows(text: Str, known: Cooperative, waiting: [Order]) -> List<Order> {
+  claim if succeeds { begins_with(result, waiting) }
+
   // A French spreadsheet separates its cells with semicolons. Empty rows could sway the guess.
   separator = csv.guess_separator(blank_empty_rows(blank_empty_rows(text, ','), ';'))
   filled = blank_empty_rows(text, separator)

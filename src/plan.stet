@@ -70,14 +70,24 @@ pub fn make(day: Cooperative, orders: [Order]) -> Plan {
   plan
 }
 
-spec fn Plan.times_loaded(self, order: Order) -> Int {
+// The orders on all of these loads.
+pub fn orders_in(rounds: [List<Load>]) -> List<Order> {
+  claim every order: Order {
+    result.count_of(order)
+      == rounds.sum(round => round.sum(load => orders_on(load).count_of(order)))
+  }
+
+  rounds.flat_map(round => round.flat_map(load => load.orders()))
+}
+
+pub spec fn Plan.times_loaded(self, order: Order) -> Int {
   @rounds.sum(round => round.sum(load => orders_on(load).count_of(order)))
 }
 
-spec fn orders_on(load: Load) -> [Order] { load.deliveries.map(delivery => delivery.order) }
+pub spec fn orders_on(load: Load) -> [Order] { load.deliveries.map(delivery => delivery.order) }
 
 // The orders that are loaded or waiting are exactly these.
-spec fn Plan.has_each_once(self, orders: [Order]) -> Bool {
+pub spec fn Plan.has_each_once(self, orders: [Order]) -> Bool {
   every order: Order {
     @times_loaded(order) + @waiting.map(left => left.order).count_of(order)
       == orders.count_of(order)
@@ -109,7 +119,7 @@ spec fn Plan.serves_urgent_first(self, orders: [Order], trucks: [Truck]) -> Bool
 
 // The first load starts from the truck that the dispatcher described, and each later one from what
 // the load before it left.
-spec fn is_round_of(truck: Truck, loads: [Load]) -> Bool {
+pub spec fn is_round_of(truck: Truck, loads: [Load]) -> Bool {
   (loads.size == 0 or loads[0].truck == truck)
     and every at in 1..loads.size { loads[at - 1].leaves(loads[at].truck) }
 }

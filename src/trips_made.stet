@@ -2,12 +2,16 @@
 import json
 import ./cooperative { InvalidOption, Truck }
 import ./orders { Order, Turns }
-import ./plan { Plan, Waiting }
+import ./plan { Plan, Waiting, orders_in, orders_on }
 
 // How many of its planned loads each truck made. An option is TRUCK=COUNT, and a truck that none
 // of them names made all of its loads.
 pub fn counts(options: [Text], trucks: [Truck], planned: Plan) -> List<Size> {
   require planned.rounds.size == trucks.size
+  claim if succeeds {
+    result.size == trucks.size
+      and every at in 0..result.size { result[at] <= planned.rounds[at].size }
+  }
 
   var made = planned.rounds.map(round => Size(round.size)), named = Set<Int>()
   for option in options {
@@ -35,14 +39,29 @@ pub fn keep(planned: Plan, made: [Size], orders: [Order]) -> Plan {
   require made.size == planned.rounds.size
   require every at in 0..made.size { made[at] <= planned.rounds[at].size }
 
+  // Nothing is planned again.
+  claim result.rounds.size == made.size
+  claim every at in 0..made.size { identical(result.rounds[at], planned.rounds[at][..made[at]]) }
+
+  claim if planned.has_each_once(orders) { result.has_each_once(orders) }
+
   rounds = List.filled_by(made.size, at => copy planned.rounds[at][..made[at]])
-  var waiting = copy planned.waiting
-  for at, round in planned.rounds {
-    for load in round[made[at]..] {
-      waiting.append(load.orders().map(order => Waiting { order, reason: :not_made }))
-    }
+  later = List.filled_by(made.size, at => copy planned.rounds[at][made[at]..])
+  not_made = orders_in(later).map(order => Waiting { order, reason: :not_made })
+  turns = Turns(orders)
+  waiting = (planned.waiting + not_made).sorted_by(left => turns.of(left.order))
+  kept = Plan { rounds, waiting }
+  prove every order: Order {
+    planned.times_loaded(order)
+      == kept.times_loaded(order)
+        + later.sum(round => round.sum(load => orders_on(load).count_of(order)))
+  } by {
+    prove every at in 0..made.size { identical(planned.rounds[at], kept.rounds[at] + later[at]) }
   }
 
-  turns = Turns(orders)
-  Plan { rounds, waiting: waiting.sorted_by(left => turns.of(left.order)) }
+  prove is_permutation(
+    kept.waiting.map(left => left.order),
+    planned.waiting.map(left => left.order) + orders_in(later),
+  )
+  kept
 }

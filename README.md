@@ -3,14 +3,15 @@
 Fits farms' bulk feed orders into trucks' compartments. It combines nearby orders into loads,
 adjusts each quantity within its agreed range, and sets the unloading order. Before an order waits,
 it tries swapping two loads' trucks to make room. It prints a ticket for each load, with its
-cleanouts, and then the orders left waiting.
+cleanouts, and then the orders left waiting. It can save the traces and those orders for the next
+day.
 
     stet build
     tmp/main example/cooperative.json example/orders.csv
 
 That prints [example/tickets.txt](example/tickets.txt). The exit code is 0 for a plan, even if
-orders wait, 1 for a mistake in a file, 2 for a wrong command line or a file that can't be read, and
-3 if the tickets couldn't be written.
+orders wait, 1 for a mistake in a file, 2 for a wrong command line or a file that can't be read or
+saved, and 3 if the tickets couldn't be written.
 
 ## What the dispatcher gives
 
@@ -23,14 +24,40 @@ orders wait, 1 for a mistake in a file, 2 for a wrong command line or a file tha
 | `feeds` | Each has a `name`, a density in `kg_per_m3`, and `never_after`: the feeds it may not follow. |
 | `farms` | Each has a `name` and a `location`. |
 | `trucks` | Each has a `name`, a payload in `max_kg`, today's `trips` (1 if left out), `pipe_carried`, and `compartments` with their `litres` and `carried`. |
+| `waiting` | Orders left from an earlier day, the most urgent first, such as `{"order": "109", "farm": "Kerbrat", "feed": "pig", "min_kg": 7000, "max_kg": 8000}`. May be left out. |
+| `delivered` | The numbers of the orders on the last run's tickets, as text. May be left out. |
 
-`carried` and `pipe_carried` list every feed since the last cleanout, and `[]` means clean. The
-program changes no file, so for the next day, copy them from the "traces afterward" on each truck's
-last ticket.
+`carried` and `pipe_carried` list every feed since the last cleanout, and `[]` means clean.
 
 **The orders** are a UTF-8 CSV file like [example/orders.csv](example/orders.csv), separated by
 commas or semicolons, with the columns `order`, `farm`, `feed`, `min_kg` and `max_kg`. List the most
 urgent first. Empty rows below the header, such as `;;;;`, are skipped.
+
+## From one day to the next
+
+    tmp/main monday.json monday.csv                                          # in the morning
+    tmp/main monday.json monday.csv --made "Iveco 19=1" --save tuesday.json  # in the evening
+    tmp/main tuesday.json tuesday.csv --cancel 107
+
+**`--save FILE`** prints the tickets as usual, and writes tomorrow's cooperative file, which you can
+edit. It's today's, with the traces on each truck's last printed ticket, the orders left `waiting`,
+and those that were `delivered`. FILE must not exist yet. It's saved whole or not at all, before the
+tickets are printed, so it's there even after an exit code of 3.
+
+**The orders in `waiting`** are planned ahead of the CSV's, and the CSV may have just its header. A
+row with a waiting order's number, farm and feed changes its range, and the order keeps its turn.
+The same number with another farm or feed is a mistake.
+
+**A number in `delivered`** is refused as "already delivered", in the CSV or in `waiting`. That list
+remembers one run: each save replaces it, so an order from two days ago isn't recognized.
+
+**`--cancel ORDER`** drops an order from `waiting` before planning, and may be repeated. A row with
+that number is then a new order. The totals name the cancelled orders on their last line.
+
+**`--made TRUCK=COUNT`** says that a truck made only its first COUNT trips, which may be 0. It may
+be given for several trucks. Nothing is planned again: the later tickets aren't printed and leave no
+traces, and their orders wait, as "trip not made". The evening's plan is the morning's only if it
+has the same files and the same `--cancel` options.
 
 ## How sure it is
 
@@ -58,15 +85,32 @@ urgent first. Empty rows below the header, such as `;;;;`, are skipped.
 - No step of the planner takes an order's place away without giving it another.
 - Two loads that swap trucks each keep all of their orders.
 
+**Proved** of carrying a day over (src/orders.stet, src/trips_made.stet, src/tomorrow.stet and
+src/main.stet):
+- A waiting order is dropped just when its number is cancelled. Whatever the CSV says, the others
+  come first, and keep their farm and feed.
+- Given how many trips a truck made, it keeps just that many of its planned loads, unchanged.
+- The saved traces are those that each truck's last such load leaves, as they would be for a later
+  trip on the same day. A truck with no load is saved as it was.
+- Each of the day's orders is saved once: in `delivered` if it's on one of those loads, and
+  otherwise in `waiting`, with its farm, feed and range.
+- The only way that the program writes a file is one that refuses a name that's taken. With
+  `--save`, no tickets are printed until that has succeeded.
+
 **Where the proofs stop.** They start from the files as they were read, and end at the plan, before
-it's printed. They cover the runs that finish. The searches are proved to give a route and
-compartments from which a load can be built, but the program isn't proved never to crash or always
-to end: indexes and overflow are still checked as it runs.
+it's printed, and at the JSON that's saved. They cover the runs that finish. The searches are proved
+to give a route and compartments from which a load can be built, but the program isn't proved never
+to crash or always to end: indexes and overflow are still checked as it runs.
 
 **Only tested:**
 - Reading the files and printing the plan. test/audit.py shares no code with the program. It checks
   every number and instruction in the printout, on generated days of up to 1,500 orders and on days
   at the limits of what the files allow.
+- Checking `waiting`, changing a range, refusing a repeated or delivered number, and reading
+  `--cancel` and `--made`. The order of the saved lists, that the rest of the saved file is as
+  today's, and that saving never changes the tickets. test/weeks.py runs several days in a row, and
+  checks each printout and saved file against books that it keeps from the tickets alone.
+- That a save is whole or not at all, through kills, power cuts, a failing disk and a second run.
 - That empty rows change nothing, and that no other row is skipped.
 - That distances are right and the same both ways, against other formulas.
 - That on trucks of up to 16 compartments, no order waits while it could join a load, as that load

@@ -85,8 +85,8 @@ has the same files and the same `--cancel` options.
 - No step of the planner takes an order's place away without giving it another.
 - Two loads that swap trucks each keep all of their orders.
 
-**Proved** of carrying a day over (src/orders.stet, src/trips_made.stet, src/tomorrow.stet and
-src/main.stet):
+**Proved** of each step in carrying a day over (src/orders.stet, src/trips_made.stet,
+src/tomorrow.stet and src/main.stet):
 - A waiting order is dropped just when its number is cancelled. Whatever the CSV says, the others
   come first, and keep their farm and feed.
 - Given how many trips a truck made, it keeps just that many of its planned loads, unchanged.
@@ -110,6 +110,7 @@ to crash or always to end: indexes and overflow are still checked as it runs.
   `--cancel` and `--made`. The order of the saved lists, that the rest of the saved file is as
   today's, and that saving never changes the tickets. test/weeks.py runs several days in a row, and
   checks each printout and saved file against books that it keeps from the tickets alone.
+- That the command hands each of those proved steps the right result of the one before.
 - That a save is whole or not at all, through kills, power cuts, a failing disk and a second run.
 - That empty rows change nothing, and that no other row is skipped.
 - That distances are right and the same both ways, against other formulas.

@@ -1,12 +1,18 @@
 # Notes
 
 ## Open questions
-None.
+- **What should happen when rounding would take a delivery below its agreed minimum?** The ticket
+  for `round_kg` rounds every compartment down, but doesn't let a farm get less than it agreed to
+  (rule 3). In steps of 50, an order for 8000-8000 kg that's planned as 5142 + 2858 would get 7950.
+  For now, all of that delivery's compartments keep their planned weights, and the load's other
+  deliveries are rounded. Nothing on the ticket marks it, and a loader who rounds those weights down
+  by hand leaves the farm short. Moving kilograms between its compartments (5150 + 2850) would often
+  do, but the ticket rules that out.
 
 ## Rules that must always hold
 1. A compartment holds one feed for one farm, and no more than its volume.
 2. A truck never carries more than its weight limit.
-3. A farm never gets less or more than the range that it agreed to.
+3. A farm never gets less or more than the range that it agreed to, even after rounding.
 4. A feed never follows one that it's forbidden to follow, in a compartment or in the pipe, without
    a cleanout between. That holds from one trip to the next and from one day to the next, and only a
    cleanout on a trip that was made counts. Another feed in between is not a cleanout: if C may not
@@ -18,8 +24,8 @@ None.
 8. An order that has a place may be moved to another load or truck, but is never left waiting, even
    for a more urgent order. So adding an order at the bottom of the list never makes an earlier one
    wait.
-9. No cleanout on a ticket can be skipped. A delivery is as much as fits, with no cleanout just to
-   carry more than the minimum.
+9. No cleanout on a ticket can be skipped. A delivery is as much as fits before it's rounded, with
+   no cleanout just to carry more than the minimum.
 10. No order waits while it could join a load, as that load is or after it swaps trucks with one
     other, on trucks of up to 16 compartments. The cooperative has no larger truck.
 11. Empty rows never change a plan, and no row with anything in it is skipped.
@@ -27,6 +33,10 @@ None.
     refused saves nothing, and saving never changes the tickets.
 13. `--made` never changes the plan. Rules 7, 8 and 10 are about that plan, and not about the trips
     that were made.
+14. Rounding changes only weights and percentages. The trips, each order's compartments, the
+    unloading order, the cleanouts, the traces and the waiting orders are as they'd be without it.
+15. A ticket adds up: a delivery is the sum of its compartments, and a load the sum of its
+    deliveries.
 
 ## Other rules
 - Orders are placed as they're listed. When loads are moved about for one, the orders that wait are
@@ -51,7 +61,8 @@ None.
   compartments. On a truck of up to 16 compartments, no way to fit the load has fewer cleanouts.
 - Two orders never share a compartment, even if they're for the same farm and feed.
 - When weight is short, each order gets its minimum, and the rest is shared in proportion to how
-  much more each could take. An order's compartments are filled to the same level.
+  much more each could take. An order's compartments are filled to the same level, before
+  rounding.
 - The unloading order has the fewest pipe cleanouts, then the fewest on the road, then the shortest
   round trip. A trip visits each farm once, and compartments can be emptied in any order. On a load
   of up to 16 orders, no such unloading order has fewer cleanouts.
@@ -69,5 +80,6 @@ None.
 - If the disk reports an error only once the whole file has its name, the run exits 2 with no
   tickets, and the file stays. It's not removed, since it can't be told from another run's.
 - The saved file gives each truck's `trips`, even if today's left it out. `--made` doesn't lower it.
+- The saved file has `round_kg` only if today's does. `null` is a mistake, and isn't "left out".
 - Weights, volumes and densities are whole numbers from 1 to a billion. Capacity is rounded down.
 - A truck has at most 1,000 compartments.

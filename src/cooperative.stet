@@ -37,6 +37,7 @@ pub data WaitingOrder { order: Name, farm: Text, feed: Text, min_kg: Amount, max
 pub data Cooperative {
   mill: Location,
   nearby_km: u32,
+  round_kg: Amount? = none,  // optional, so that a file without it is saved without it
   feeds: List<Feed>,
   farms: List<Farm>,
   trucks: List<Truck>,
@@ -44,7 +45,13 @@ pub data Cooperative {
   delivered: List<Text> = [],        // the numbers of the orders on the last run's tickets
 }
 
-pub Cooperative is Json { is_saved = true }
+pub Cooperative is Json {
+  is_saved = true
+  null_is_none = false
+}
+
+// The step of the mill's scale.
+pub fn Cooperative.step_kg(self) -> Amount { @round_kg else 1 }
 
 // A mistake in one of the dispatcher's files.
 pub data InvalidInput { message: Text }

@@ -47,3 +47,21 @@ test "a file that's written reads back the same" (mill: Location, name: Name, nu
   day = Cooperative { ..parse(example), mill, waiting: [waiting], delivered: numbers }
   expect parse(day.to_json()) == day
 }
+
+test "the step is from 1 to a billion, and 1 if it's left out" {
+  expect parse(example).step_kg() == 1
+  step_kg = each(1, 50, 1_000_000_000)
+  day = parse(example.replace(`"nearby_km"`, "\"round_kg\": {step_kg}, \"nearby_km\""))
+  expect day.step_kg() == step_kg
+}
+
+test "any other step is refused by name" {
+  step = each("0", "-50", "12.5", "1000000001", "1e400", `"50"`, "null", "true", "[50]", `{}`)
+  expect complaint(`"nearby_km"`, "\"round_kg\": {step}, \"nearby_km\"").starts_with(`"round_kg": `)
+}
+
+test "the step is written only if it was given" (step_kg: Amount) {
+  expect not parse(example).to_json().contains("round_kg")
+  day = Cooperative { ..parse(example), round_kg: step_kg }
+  expect parse(day.to_json()).round_kg == step_kg
+}

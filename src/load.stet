@@ -1,9 +1,9 @@
 // One trip of one truck. The searches only propose which order gets each compartment, and the
 // unloading order. The quantities and cleanouts are worked out here, where the rules are proved.
 import ./cleanouts { PipePlan }
-import ./cooperative { Compartment, Feed, Truck }
+import ./cooperative { Amount, Compartment, Feed, Truck }
 import ./orders { Order }
-import ./quantities { capacity_kg, is_fit, room_for, room_in, share }
+import ./quantities { capacity_kg, is_fit, room_for, room_in, round_down, share }
 
 // `kg_in` has an entry for each of the truck's compartments, which is 0 if it holds none of this.
 pub data Delivery { order: Order, kg_in: List<Size> }
@@ -16,7 +16,6 @@ pub type Load {
   pub readonly pipe: PipePlan,
 }
   claim is_stowed(@truck, @deliveries)
-  claim is_topped_up(@truck, @deliveries)
 
   // A forbidden sequence never shares the pipe without a cleanout between.
   claim @pipe.cleaned_before.size == @deliveries.size
@@ -52,7 +51,7 @@ spec fn is_within_range(delivery: Delivery) -> Bool {
 
 // An order gets less than its maximum only if its compartments are full, or the truck is at its
 // weight limit.
-spec fn is_topped_up(truck: Truck, deliveries: [Delivery]) -> Bool {
+pub spec fn is_topped_up(truck: Truck, deliveries: [Delivery]) -> Bool {
   deliveries.sum(delivery => delivery.kg_in.sum()) == truck.max_kg or every delivery in deliveries {
     delivery.kg_in.sum() == delivery.order.max_kg or every at in 0..delivery.kg_in.size {
       delivery.kg_in[at] == 0 or delivery.kg_in[at] == room_in(truck, at, delivery.order.feed)
@@ -79,6 +78,7 @@ pub spec fn is_in(delivery: Delivery, at: Int) -> Bool {
 pub fn Load.of(truck: Truck, orders: [Order], owners: [Int?]) -> Load? {
   require owners.size == truck.compartments.size
   claim (result is not none) == is_fit(truck, orders, owners)
+  claim if result is some(load) { is_topped_up(load.truck, load.deliveries) }
   claim if result is some(load) { load.truck == truck and load.deliveries.size == orders.size }
   claim if result is some(load) {
     every at in 0..orders.size { identical(load.deliveries[at].order, orders[at]) }
@@ -159,6 +159,17 @@ fn weigh(orders: [Order], rooms: [Int], limit_kg: Size) -> List<Size>? {
   for at, order in orders { weights.push(order.min_kg + extras[at]) }
 
   weights
+}
+
+// The same load, with its weights rounded down to the step of the mill's scale.
+pub fn Load.rounded(self, step_kg: Amount) -> Load {
+  Load { ..self, deliveries: @deliveries.map(delivery => delivery.rounded(step_kg)) }
+}
+
+// The farm's agreed minimum outranks the step, so a delivery that would fall short isn't rounded.
+fn Delivery.rounded(self, step_kg: Amount) -> Delivery {
+  kg_in = @kg_in.map(kg => round_down(kg, step_kg))
+  if kg_in.sum() < @order.min_kg { self } else { Delivery { order: @order, kg_in } }
 }
 
 pub fn Load.orders(self) -> List<Order> { @deliveries.map(delivery => delivery.order) }

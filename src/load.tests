@@ -40,3 +40,17 @@ test "a compartment is cleaned only for a forbidden feed, and otherwise keeps it
     == ["dairy", "medicated+pig", "medicated"]
   expect after.pipe_carried == ["dairy", "pig"]
 }
+
+test "a delivery is rounded as far as its minimum, and otherwise not at all" {
+  (min_kg, expected) = each((2950, [1950, 1000, 0]), (2951, [1999, 1001, 0]))
+  orders: List<Order> = [order_of(:pig, min_kg, 3000), order_of(:pig, 1, 777)]
+  load = load_of(truck_of(9000, [3998, 2002, 2000]), orders, [0, 0, 1]).rounded(50)
+  expect load.deliveries[0].kg_in.map(kg => Int(kg)) == expected
+  expect load.deliveries[1].kg_in == [0, 0, 750]
+}
+
+test "a compartment with less than a step keeps it, and it counts toward the minimum" {
+  load = load_of(truck_of(9000, [2040, 60]), [order_of(:pig, 1030, 2000)], [0, 0])
+  expect load.deliveries[0].kg_in == [1020, 30]
+  expect load.rounded(50).deliveries[0].kg_in == [1000, 30]
+}

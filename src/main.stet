@@ -51,7 +51,7 @@ fn run_day(options: Options) -> Text {
 
   planned = plan.make(day, wanted)
   made = trips_made.counts(options.made, day.trucks, planned)
-  printed = trips_made.keep(planned, made, wanted)
+  printed = trips_made.keep(planned, made, wanted).rounded(day.step_kg())
   tickets = report.write(printed, day.mill, cancelled)
   if options.save is some(file) {
     io.save_new(file.path(), tomorrow.after(day, printed, wanted).to_json())

@@ -1,14 +1,14 @@
 // The plan for a day: each truck's loads, and the orders left waiting.
 part proofs/plan
 
-import ./cooperative { Cooperative, Truck }
+import ./cooperative { Amount, Cooperative, Truck }
 import ./fitting
 import ./group_rules {
   Group, are_all_near, has_no_spare_trip, is_near, is_outranked, placed_before, places_of,
   trips_able, trips_of,
 }
 import ./grouping
-import ./load { Load }
+import ./load { Load, is_topped_up }
 import ./location { Location }
 import ./orders { Order }
 import ./quantities { can_carry, has_same_room, is_fit, keeps_fit, renumbers_fit, reorders }
@@ -70,6 +70,11 @@ pub fn make(day: Cooperative, orders: [Order]) -> Plan {
   plan
 }
 
+// The same plan, with its weights rounded down to the step of the mill's scale.
+pub fn Plan.rounded(self, step_kg: Amount) -> Plan {
+  Plan { ..self, rounds: @rounds.map(round => round.map(load => load.rounded(step_kg))) }
+}
+
 // The orders on all of these loads.
 pub fn orders_in(rounds: [List<Load>]) -> List<Order> {
   claim every order: Order {
@@ -125,7 +130,9 @@ pub spec fn is_round_of(truck: Truck, loads: [Load]) -> Bool {
 }
 
 spec fn is_thrifty(load: Load) -> Bool {
-  touch_up.cleans_only_for_minimums(load) and touch_up.carries_all_that_fits(load)
+  is_topped_up(load.truck, load.deliveries)
+    and touch_up.cleans_only_for_minimums(load)
+    and touch_up.carries_all_that_fits(load)
 }
 
 // The load has just the group's orders.

@@ -1,5 +1,5 @@
 // How many kilograms go to each order and into each compartment.
-import ./cooperative { Compartment, Feed, Truck }
+import ./cooperative { Amount, Compartment, Feed, Truck }
 import ./orders { Order }
 
 // The most of a feed that a truck's compartment holds, in whole kilograms.
@@ -67,6 +67,11 @@ fn proportion(kg: Int, room: Size, all_room: Int) -> Size {
   claim result <= room and 0 <= kg - result <= all_room - room
 
   if room == 0 { 0 } else { Size(i128(kg) * room / all_room) }
+}
+
+// Less than one step stays as it is, so that rounding never empties a compartment.
+pub fn round_down(kg: Size, step_kg: Amount) -> Size {
+  if kg < step_kg { kg } else { kg - kg % step_kg }
 }
 
 pub spec fn has_same_room(a: Truck, b: Truck) -> Bool {

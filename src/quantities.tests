@@ -15,3 +15,9 @@ test "no more is shared than there's room for" {
   expect share(5, [0, 0]) == [0, 0]
   expect share(5, []).is_empty()
 }
+
+test "a weight is rounded down to the step, unless it's less than one" {
+  expect [3937, 3900, 99, 50, 49, 30, 0].map(kg => Int(round_down(kg, 50)))
+    == [3900, 3900, 50, 50, 49, 30, 0]
+  expect round_down(3937, each(1, 1_000_000_000)) == 3937
+}

@@ -2,7 +2,7 @@
 // needed, or clean room that's left empty. A load that was searched in full is left as it is.
 import ./cleanouts
 import ./cooperative { Truck }
-import ./load { Delivery, Load, is_in }
+import ./load { Delivery, Load, is_in, is_topped_up }
 import ./quantities { capacity_kg, is_fit, room_for, room_in }
 
 // A compartment is cleaned only if its order's minimum wouldn't fit without it.
@@ -40,6 +40,10 @@ spec fn open_kg_in(load: Load, delivery: Delivery, at: Int) -> Int {
 }
 
 pub fn improve(load: Load) -> Load {
+  claim if is_topped_up(load.truck, load.deliveries) {
+    is_topped_up(result.truck, result.deliveries)
+  }
+
   claim result.truck == load.truck and identical(result.orders(), load.orders())
   claim cleans_only_for_minimums(result) and carries_all_that_fits(result)
 

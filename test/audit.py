@@ -165,7 +165,10 @@ class Audit:
         assert kg == sum(sum(parts.values()) for parts in aboard.values())
         assert kg <= limit == truck["max_kg"]
         self.kg += kg
-        self.quantities(aboard, compartments, is_at_limit=kg == limit)
+
+        # rounding.py checks rounded weights against those of the same day without a step.
+        if self.cooperative.get("round_kg", 1) == 1:
+            self.quantities(aboard, compartments, is_at_limit=kg == limit)
 
         self.route([row[2] for row in rows(unloading)], km)
         self.unload(rows(unloading), truck, aboard)

@@ -138,5 +138,10 @@ if __name__ == "__main__":
         not_made += audit_days(rng, *generate_odd(rng, 16, truck_count=seed % 4), days=4)
     assert not_made > 100
 
+    for seed, step in enumerate([1, 7, 50, 1_000, 10**9]):
+        rng = random.Random(seed)
+        cooperative, orders = generate(rng, 100, truck_count=3, most_compartments=7)
+        audit_days(rng, {**cooperative, "round_kg": step}, orders, days=5)
+
     rng = random.Random(40)
     audit_days(rng, *generate(rng, 800, truck_count=25, most_compartments=6), days=2)

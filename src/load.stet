@@ -3,7 +3,7 @@
 import ./cleanouts { PipePlan }
 import ./cooperative { Amount, Compartment, Feed, Truck }
 import ./orders { Order }
-import ./quantities { capacity_kg, is_fit, room_for, room_in, round_down, share }
+import ./quantities { capacity_kg, in_whole_steps, is_fit, room_for, room_in, round_down, share }
 
 // `kg_in` has an entry for each of the truck's compartments, which is 0 if it holds none of this.
 pub data Delivery { order: Order, kg_in: List<Size> }
@@ -163,13 +163,43 @@ fn weigh(orders: [Order], rooms: [Int], limit_kg: Size) -> List<Size>? {
 
 // The same load, with its weights rounded down to the step of the mill's scale.
 pub fn Load.rounded(self, step_kg: Amount) -> Load {
+  claim result.is_rounded_from(self, step_kg)
+
+  // Rounding never changes a compartment's cleanout, or the traces that the trip leaves.
+  claim every at in 0..@truck.compartments.size { result.has_clash(at) == @has_clash(at) }
+  claim every truck: Truck { result.leaves(truck) == @leaves(truck) }
+
   Load { ..self, deliveries: @deliveries.map(delivery => delivery.rounded(step_kg)) }
 }
 
 // The farm's agreed minimum outranks the step, so a delivery that would fall short isn't rounded.
 fn Delivery.rounded(self, step_kg: Amount) -> Delivery {
+  claim result.is_rounded_from(self, step_kg)
+  claim min(@order.min_kg, @kg_in.sum()) <= result.kg_in.sum() <= @kg_in.sum()
+
   kg_in = @kg_in.map(kg => round_down(kg, step_kg))
   if kg_in.sum() < @order.min_kg { self } else { Delivery { order: @order, kg_in } }
+}
+
+pub spec fn Load.is_rounded_from(self, planned: Load, step_kg: Amount) -> Bool {
+  @truck == planned.truck
+    and @pipe == planned.pipe
+    and @deliveries.size == planned.deliveries.size
+    and every turn, delivery in @deliveries {
+      delivery.is_rounded_from(planned.deliveries[turn], step_kg)
+    }
+}
+
+// It's the same order in the same compartments, and none of them gains feed or loses a whole step.
+spec fn Delivery.is_rounded_from(self, planned: Delivery, step_kg: Amount) -> Bool {
+  is_enough = planned.kg_in.sum(kg => in_whole_steps(kg, step_kg)) >= planned.order.min_kg
+  identical(@order, planned.order)
+    and @kg_in.size == planned.kg_in.size
+    and every at, kg in planned.kg_in {
+      @kg_in[at] == (if is_enough { in_whole_steps(kg, step_kg) } else { kg })
+        and @kg_in[at] <= kg < @kg_in[at] + step_kg
+        and (@kg_in[at] > 0) == (kg > 0)
+    }
 }
 
 pub fn Load.orders(self) -> List<Order> { @deliveries.map(delivery => delivery.order) }

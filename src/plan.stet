@@ -72,7 +72,33 @@ pub fn make(day: Cooperative, orders: [Order]) -> Plan {
 
 // The same plan, with its weights rounded down to the step of the mill's scale.
 pub fn Plan.rounded(self, step_kg: Amount) -> Plan {
-  Plan { ..self, rounds: @rounds.map(round => round.map(load => load.rounded(step_kg))) }
+  claim identical(result.waiting, @waiting) and result.rounds.size == @rounds.size
+  claim every at, round in @rounds {
+    result.rounds[at].size == round.size
+      and every trip, load in round { result.rounds[at][trip].is_rounded_from(load, step_kg) }
+  }
+
+  claim every at, round in @rounds {
+    every truck: Truck {
+      if is_round_of(truck, round) { is_round_of(truck, result.rounds[at]) }
+    }
+  }
+
+  claim every order: Order { result.times_loaded(order) == @times_loaded(order) }
+
+  rounds = @rounds.map(round => round.map(load => load.rounded(step_kg)))
+  prove every at in 0..rounds.size {
+    every order: Order {
+      rounds[at].sum(load => orders_on(load).count_of(order))
+        == @rounds[at].sum(load => orders_on(load).count_of(order))
+    }
+  } by {
+    prove every trip in 0..rounds[at].size {
+      identical(orders_on(rounds[at][trip]), orders_on(@rounds[at][trip]))
+    }
+  }
+
+  Plan { ..self, rounds }
 }
 
 // The orders on all of these loads.

@@ -69,8 +69,17 @@ fn proportion(kg: Int, room: Size, all_room: Int) -> Size {
   if room == 0 { 0 } else { Size(i128(kg) * room / all_room) }
 }
 
+// The whole steps in a weight, or all of it if there are none.
+pub spec fn in_whole_steps(kg: Int, step_kg: Amount) -> Int {
+  steps = kg / step_kg
+  if steps == 0 { kg } else { steps * step_kg }
+}
+
 // Less than one step stays as it is, so that rounding never empties a compartment.
 pub fn round_down(kg: Size, step_kg: Amount) -> Size {
+  claim result == in_whole_steps(kg, step_kg)
+  claim result <= kg < result + step_kg and (result > 0) == (kg > 0)
+
   if kg < step_kg { kg } else { kg - kg % step_kg }
 }
 

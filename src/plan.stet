@@ -176,6 +176,8 @@ fn load_round(mill: Location, truck: Truck, groups: [Group], orders: [Order]) ->
   var loads = List<Load>()
   for done, group in groups {
     invariant loads.size == done and is_round_of(truck, loads)
+
+    // A later trip never changes an earlier one.
     invariant every load in loads { is_thrifty(load) }
     invariant every at in 0..done {
       carries(loads[at], groups[at], orders) and has_same_room(loads[at].truck, truck)

@@ -7,7 +7,8 @@
   For now, all of that delivery's compartments keep their planned weights, and the load's other
   deliveries are rounded. Nothing on the ticket marks it, and a loader who rounds those weights down
   by hand leaves the farm short. Moving kilograms between its compartments (5150 + 2850) would often
-  do, but the ticket rules that out.
+  do, but the ticket rules that out. It's common on busy days, when deliveries are planned close to
+  their minimums.
 
 ## Rules that must always hold
 1. A compartment holds one feed for one farm, and no more than its volume.

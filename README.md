@@ -21,6 +21,7 @@ saved, and 3 if the tickets couldn't be written.
 |-|-|
 | `mill` | The `latitude` and `longitude` where trips start and end. |
 | `nearby_km` | How far apart any two farms on a load may be, in whole km as the crow flies. |
+| `round_kg` | The step of the mill's scale, in whole kg from 1 to a billion. It's 1 if left out. |
 | `feeds` | Each has a `name`, a density in `kg_per_m3`, and `never_after`: the feeds it may not follow. |
 | `farms` | Each has a `name` and a `location`. |
 | `trucks` | Each has a `name`, a payload in `max_kg`, today's `trips` (1 if left out), `pipe_carried`, and `compartments` with their `litres` and `carried`. |
@@ -32,6 +33,17 @@ saved, and 3 if the tickets couldn't be written.
 **The orders** are a UTF-8 CSV file like [example/orders.csv](example/orders.csv), separated by
 commas or semicolons, with the columns `order`, `farm`, `feed`, `min_kg` and `max_kg`. List the most
 urgent first. Empty rows below the header, such as `;;;;`, are skipped.
+
+## Rounding to the mill's step
+
+With `"round_kg": 50`, the day is planned as usual, and then each compartment's weight is rounded
+down to a multiple of 50, so 3937 becomes 3900. What comes off isn't put anywhere else, and less
+than one step stays as it is. `Full`, the deliveries and the totals follow from the printed weights.
+The file that `--save` writes keeps the step.
+
+**A delivery that would fall below its `min_kg` isn't rounded.** All of its compartments keep their
+planned weights, so don't round those down by hand. That happens to an order for an exact weight, or
+to one that's planned close to its minimum, as is common on a truck at its weight limit.
 
 ## From one day to the next
 
@@ -71,8 +83,15 @@ has the same files and the same `--cancel` options.
   the road.
 - A compartment is cleaned only for a forbidden feed, and only if the order's minimum wouldn't fit
   in its other compartments and the clean empty ones.
-- An order gets less than its maximum only if the truck is at its weight limit, or the order's
-  compartments are full and no clean empty one has room for it.
+- Before rounding, an order gets less than its maximum only if the truck is at its weight limit, or
+  the order's compartments are full and no clean empty one has room for it.
+
+**Proved** of rounding (src/quantities.stet, src/load.stet and src/plan.stet):
+- Each weight is rounded down to the step, unless it's less than one step or its delivery would fall
+  below the minimum, and then it's unchanged. No compartment gains feed or loses a whole step.
+- A rounded load still keeps to the volumes, the weight limit and the agreed ranges.
+- The trips, each order's compartments, the unloading order, the cleanouts, the traces and the
+  waiting orders don't change.
 
 **Proved** of the plan as a whole (src/plan.stet and src/grouping.stet):
 - Each order is on one load or waiting, and never both.
@@ -110,6 +129,8 @@ to crash or always to end: indexes and overflow are still checked as it runs.
   `--cancel` and `--made`. The order of the saved lists, that the rest of the saved file is as
   today's, and that saving never changes the tickets. test/weeks.py runs several days in a row, and
   checks each printout and saved file against books that it keeps from the tickets alone.
+- Reading and saving `round_kg`, and that a printed ticket adds up. test/rounding.py compares whole
+  printouts with and without a step.
 - That the command hands each of those proved steps the right result of the one before.
 - That a save is whole or not at all, through kills, power cuts, a failing disk and a second run.
 - That empty rows change nothing, and that no other row is skipped.
@@ -120,8 +141,8 @@ to crash or always to end: indexes and overflow are still checked as it runs.
 - Which load, truck and swap an order prefers, and that a truck makes its most urgent load first.
 - That a day of 400 orders, with half of them waiting, takes seconds (test/busy_days.py).
 - That adding an order at the bottom of the list never makes an earlier one wait.
-- How a shortage of weight is shared, that an order's compartments are filled to the same level, and
-  that a trip visits each farm once.
+- How a shortage of weight is shared, that an order's compartments are filled to the same level
+  before rounding, and that a trip visits each farm once.
 - That on a truck of up to 16 compartments, a load gets the compartments and the unloading order
   with the fewest cleanouts. Small loads are checked by trying every way, and large ones against
   loads that are known to work.

@@ -93,14 +93,14 @@ has the same files and the same `--cancel` options.
 - The trips, each order's compartments, the unloading order, the cleanouts, the traces and the
   waiting orders don't change.
 
-**Proved** of the plan as a whole (src/plan.stet and src/grouping.stet):
+**Proved** of the whole plan, before `--made` drops any trips (src/plan.stet and src/grouping.stet):
 - Each order is on one load or waiting, and never both.
 - Every two farms on a load are within `nearby_km`, as src/location.stet measures it.
 - A truck keeps to its number of trips.
 - No order waits while a spare trip could carry it. One is called too large just when no truck could
   carry it alone.
-- An order waits only if at least as many more urgent orders are loaded as there are trips that
-  could carry it. They needn't be on those trips.
+- If an order waits, then for each trip that could carry it, a more urgent order is loaded, though
+  not always on that trip.
 - No step of the planner takes an order's place away without giving it another.
 - Two loads that swap trucks each keep all of their orders.
 
@@ -120,6 +120,10 @@ src/tomorrow.stet and src/main.stet):
 it's printed, and at the JSON that's saved. They cover the runs that finish. The searches are proved
 to give a route and compartments from which a load can be built, but the program isn't proved never
 to crash or always to end: indexes and overflow are still checked as it runs.
+
+Each proof is about one run. The evening's run plans the day again, and saves the traces and the
+deliveries of that plan. Nothing checks it against the morning's tickets, so if a file was edited in
+between, tomorrow's tickets can miss a cleanout.
 
 **Only tested:**
 - Reading the files and printing the plan. test/audit.py shares no code with the program. It checks

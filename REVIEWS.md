@@ -63,3 +63,83 @@ warning. The worst is first, and the files are those in example/ unless I say ot
    If `min_kg` is the last column, a file cut from `20000,18000` to `20000,18` delivers 6825 kg.
 8. **Feed can be left behind on 16 compartments.** In 60 loads built so that every maximum fits, the
    worst was 480 kg short. With 12 compartments, none was short.
+
+## 2027-01-09, at ee44456
+
+I looked where the review above didn't: at urgency, at how good a load is, and at the cooperative's
+file. I planned 60,000 small days, and again with a copy of a waiting order at the bottom, about
+40,000 loads built so that every maximum fits, and 324 routes against the shortest. I timed some 60
+days of other shapes. I tried 44 odd cooperative files, order numbers with unusual spaces through a
+save, and 12,000 generated CSV files with awkward notes and line ends. I saw no panic and no misread
+row, and no ticket that I audited broke a volume, a weight limit, a range or a cleanout rule.
+
+Both bugs use example/cooperative.json, with `trucks` replaced. Each truck makes one trip, and its
+`pipe_carried` and every `carried` are `[]`.
+
+### Bug: an order waits while the same order, listed last, is loaded
+
+**Input.** Trucks of 20,000 and 6,000 kg, each with three compartments of 15,000 L.
+
+    order,farm,feed,min_kg,max_kg
+    1,Kerbrat,pig,2000,2000
+    2,Kerbrat,pig,4000,4000
+    3,Kerbrat,pig,8000,8000
+    4,GAEC des Chênes,pig,8000,8000
+    5,Kerbrat,pig,3000,3000
+    6,GAEC des Chênes,pig,8000,8000
+
+**Right answer.** Order 4 is loaded, and 6 waits. They differ only in urgency, so 4 fits wherever 6
+does, and README.md has the dispatcher list the most urgent first. Rule 8 in NOTES.md lets a later
+order keep a place that it has, but 6 had none when the room was made.
+
+**What it did.** It loads 2, 3 and 6 on the large truck, and 1 and 5 on the small one. Order 4 waits
+with "no room on today's trips". The same happens if 1 to 4 are yesterday's, in `waiting`. It's rare:
+7 of the 60,000 days showed it. The proved rule on urgency permits it, since it only counts orders.
+
+### Bug: a truck of 11 compartments leaves 2,450 kg behind
+
+**Input.** One truck of 30,000 kg, with compartments of 4000, 3500, 4000, 5000, 3500, 4000, 4000,
+2500, 6000, 3000 and 2000 L, in that order.
+
+    order,farm,feed,min_kg,max_kg
+    1,GAEC des Chênes,dairy,6600,7400
+    2,EARL Le Goff,dairy,2400,4800
+    3,Kerbrat,dairy,2700,3900
+    4,Kerbrat,dairy,900,1900
+    5,Kerbrat,broiler,600,1200
+    6,GAEC des Chênes,dairy,1800,2600
+    7,EARL Le Goff,layer,2500,2800
+    8,Kerbrat,medicated piglet,700,1400
+
+**Right answer.** 26,000 kg, which is every maximum. The program prints that load itself, with the
+same cleanouts, if each `min_kg` is raised to its `max_kg`. NOTES.md says that compartments are
+chosen for the most feed, and README.md allows "a few hundred kilograms" less, with twelve.
+
+**What it did.** It loads 23,550 kg, and order 2 gets 2600 of its 4800. A tonne or more was left on 3
+of 8,000 such loads with 11 compartments, and on 17 of 12,000 with 12, where the worst was 2,360 kg.
+So this is worse than gap 8 above. With 10 the worst was 270 kg, and with 7 to 9 none was short.
+
+### More on the slow days above
+
+They don't need 16 compartments. Take `audit.generate(random.Random(1), 1500, 93, 7)`, whose trucks
+have 3 to 7. It takes 11 s as it is, and 88 s with the largest `min_kg` first, when 1,193 wait.
+
+### For the owner to decide
+
+These carry on from the list above, and none gives a warning. tuesday.json is what the example saves.
+
+9. **Forgetting the morning's `--cancel` in the evening gets an order delivered twice.** Give
+   tuesday.json the rows `201,Kerbrat,dairy,14000,15000`, `202,EARL Le Goff,pig,9000,9500` and
+   `203,La Ville Neuve,layer,8000,8500`. With `--cancel 109`, all three go out. A `--save` without it
+   has 203 waiting and 109 delivered, with the traces of that plan. The answer to gap 1 may cover it.
+10. **A no-break space makes an order's number a new one, though it prints alike.** With
+    tuesday.json, rows for 109 and 101 whose numbers end in U+00A0, as pasted text can, put 109 on
+    one ticket twice, and load 101 again though it was delivered. Should it count as a space?
+11. **Splitting an order that's too large doesn't end it.** With tuesday.json and the rows
+    `107a,Kerbrat,pig,9000,10000` and `107b,Kerbrat,pig,9000,10000`, both are loaded, and 107 still
+    says "split it". It has to be cancelled too, and the printout doesn't say so.
+12. **A trip can cost the next one a full cleaning.** A clean truck of 15,000 kg has two trips and
+    four compartments of 6000 L. Exactly 13,000 kg of medicated piglet and then as much pig, both for
+    Kerbrat, need five cleanouts. The other way round needs none. Should urgency always come first?
+13. **Long routes aren't the shortest.** With `nearby_km` 40, 46 of 100 routes to 12 farms were too
+    long, the worst 114 km for 105. Routes to 8 farms never were.

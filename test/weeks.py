@@ -25,9 +25,9 @@ def printout(*arguments):
     return result.stdout
 
 
-def write_orders(orders):
+def write_orders(orders, path="today.csv"):
     lines = [",".join(map(str, (number, *order))) for number, order in orders.items()]
-    Path("today.csv").write_text("\n".join(["order,farm,feed,min_kg,max_kg", *lines]))
+    Path(path).write_text("\n".join(["order,farm,feed,min_kg,max_kg", *lines]))
 
 
 def sections(output):
@@ -85,6 +85,42 @@ def check_saved(path, books):
     }
 
 
+def draw_slip(rng, waiting, cancelled, listed):
+    """The numbers to cancel and the CSV, after one change between the morning and the evening."""
+    slips = [({*cancelled} ^ {number}, listed) for number in list(waiting)[:3] + cancelled]
+    for number, (farm, feed, least, most) in rng.sample(list(listed.items()), min(len(listed), 1)):
+        others = {each: listed[each] for each in listed if each != number}
+        slips += [
+            (cancelled, others),
+            (cancelled, others | {number: listed[number]}),
+            (cancelled, listed | {"late": listed[number]}),
+            (cancelled, listed | {number: (farm, feed, rng.randint(1, least), most)}),
+        ]
+    return rng.choice(slips or [(cancelled, listed)])
+
+
+def audit_slip(rng, today, options, changes, books):
+    """Whatever has changed since the morning, nothing is saved but what its tickets say."""
+    cancelled, listed = draw_slip(rng, *changes)
+    write_orders(listed, "slip.csv")
+    Path("slip.json").unlink(missing_ok=True)
+    command = [today, "slip.csv", *(f"--cancel={each}" for each in cancelled)]
+    unchecked = run(*command)
+    result = run(*command, *options, "--tickets", "morning.txt", "--save", "slip.json")
+    if unchecked.stdout == Path("morning.txt").read_text():
+        assert result.returncode == 0, result
+        saved = json.loads(Path("slip.json").read_text())
+        assert saved["trucks"] == list(books.trucks.values())
+        assert sorted(saved["delivered"]) == sorted(books.delivered)
+        assert sorted(tuple(each.values()) for each in saved["waiting"]) == sorted(
+            (each, *books.orders[each]) for each in books.waiting
+        )
+    else:
+        assert (result.returncode, result.stdout) == (1, ""), result
+        assert result.stderr == unchecked.stderr if unchecked.stderr else "morning" in result.stderr
+        assert not Path("slip.json").exists()
+
+
 def audit_days(rng, cooperative, all_orders, days):
     """Deals the orders out over the days. Returns how many trips weren't made."""
     for old in Path().glob("day*.json"):
@@ -106,17 +142,19 @@ def audit_days(rng, cooperative, all_orders, days):
         planned.printout(retyped)
         morning = printout(*command)
         assert morning.splitlines() == retyped.splitlines() + last_lines
+        Path("morning.txt").write_text(morning)
 
         made = {
             name: rng.randint(0, len(trips))
             for name, trips in planned.trips.items()
             if rng.random() < 0.5
         }
-        command += [f"--made={name}={count}" for name, count in made.items()]
-        evening = printout(*command, "--save", tomorrow)
-        assert evening == printout(*command), "saving changed the tickets"
+        options = [f"--made={name}={count}" for name, count in made.items()]
+        evening = printout(*command, *options, "--tickets", "morning.txt", "--save", tomorrow)
+        assert evening == printout(*command, *options), "checking or saving changed the tickets"
         books = audit_evening(evening, morning, made, cooperative, orders, last_lines)
         check_saved(tomorrow, books)
+        audit_slip(random.Random(morning), today, options, (waiting, cancelled, listed), books)
         assert all(Path(path).read_bytes() == before for path, before in files.items())
 
         if listed.keys() & set(books.delivered):

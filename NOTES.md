@@ -1,14 +1,7 @@
 # Notes
 
 ## Open questions
-- **What should happen when rounding would take a delivery below its agreed minimum?** The ticket
-  for `round_kg` rounds every compartment down, but doesn't let a farm get less than it agreed to
-  (rule 3). In steps of 50, an order for 8000-8000 kg that's planned as 5142 + 2858 would get 7950.
-  For now, all of that delivery's compartments keep their planned weights, and the load's other
-  deliveries are rounded. Nothing on the ticket marks it, and a loader who rounds those weights down
-  by hand leaves the farm short. Moving kilograms between its compartments (5150 + 2850) would often
-  do, but the ticket rules that out. It's common on busy days, when deliveries are planned close to
-  their minimums.
+None.
 
 ## Rules that must always hold
 1. A compartment holds one feed for one farm, and no more than its volume.
@@ -38,6 +31,8 @@
     unloading order, the cleanouts, the traces and the waiting orders are as they'd be without it.
 15. A ticket adds up: a delivery is the sum of its compartments, and a load the sum of its
     deliveries.
+16. With `--tickets`, the saved traces, deliveries and waiting orders are those of the morning's
+    printout, less the trips that weren't made.
 
 ## Other rules
 - Orders are placed as they're listed. When loads are moved about for one, the orders that wait are
@@ -77,10 +72,11 @@
   those around a number in `delivered`. Otherwise numbers have to match exactly: 7 isn't 007.
 - All of `waiting` is checked, even an order that's cancelled or that the CSV gives a new range.
 - A mistake in the cooperative's file is reported first, then one in `--cancel`, in the CSV, in
-  `--made`, and last a file that can't be saved.
+  `--tickets`, in `--made`, and last a file that can't be saved.
 - If the disk reports an error only once the whole file has its name, the run exits 2 with no
   tickets, and the file stays. It's not removed, since it can't be told from another run's.
 - The saved file gives each truck's `trips`, even if today's left it out. `--made` doesn't lower it.
+- A delivery that isn't rounded, because of its minimum, isn't marked on the ticket.
 - The saved file has `round_kg` only if today's does. `null` is a mistake, and isn't "left out".
 - Weights, volumes and densities are whole numbers from 1 to a billion. Capacity is rounded down.
 - A truck has at most 1,000 compartments.

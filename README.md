@@ -10,8 +10,8 @@ day.
     tmp/main example/cooperative.json example/orders.csv
 
 That prints [example/tickets.txt](example/tickets.txt). The exit code is 0 for a plan, even if
-orders wait, 1 for a mistake in a file, 2 for a wrong command line or a file that can't be read or
-saved, and 3 if the tickets couldn't be written.
+orders wait, 1 for a mistake in a file or a plan that isn't the morning's, 2 for a wrong command
+line or a file that can't be read or saved, and 3 if the tickets couldn't be written.
 
 ## What the dispatcher gives
 
@@ -47,9 +47,20 @@ to one that's planned close to its minimum, as is common on a truck at its weigh
 
 ## From one day to the next
 
-    tmp/main monday.json monday.csv                                          # in the morning
-    tmp/main monday.json monday.csv --made "Iveco 19=1" --save tuesday.json  # in the evening
-    tmp/main tuesday.json tuesday.csv --cancel 107
+    # Monday morning. Print monday.txt, and keep it.
+    tmp/main monday.json monday.csv > monday.txt
+    # Monday evening
+    tmp/main monday.json monday.csv --tickets monday.txt --made "Iveco 19=1" --save tuesday.json
+    # Tuesday morning
+    tmp/main tuesday.json tuesday.csv --cancel 107 > tuesday.txt
+
+The evening's run plans the day again, so it needs the morning's files and `--cancel` options.
+
+**`--tickets FILE`** checks that it got the morning's plan. FILE has to be, byte for byte, what the
+run would print without `--made`. Otherwise the run exits 1, prints no tickets and saves nothing. It
+works with or without `--save`. **Without `--tickets`, nothing is checked:** after an edited row or
+a forgotten `--cancel`, the evening saves a day that never happened, and tomorrow's tickets can miss
+a cleanout or deliver an order twice.
 
 **`--save FILE`** prints the tickets as usual, and writes tomorrow's cooperative file, which you can
 edit. It's today's, with the traces on each truck's last printed ticket, the orders left `waiting`,
@@ -68,8 +79,7 @@ that number is then a new order. The totals name the cancelled orders on their l
 
 **`--made TRUCK=COUNT`** says that a truck made only its first COUNT trips, which may be 0. It may
 be given for several trucks. Nothing is planned again: the later tickets aren't printed and leave no
-traces, and their orders wait, as "trip not made". The evening's plan is the morning's only if it
-has the same files and the same `--cancel` options.
+traces, and their orders wait, as "trip not made".
 
 ## How sure it is
 
@@ -115,15 +125,16 @@ src/tomorrow.stet and src/main.stet):
   otherwise in `waiting`, with its farm, feed and range.
 - The only way that the program writes a file is one that refuses a name that's taken. With
   `--save`, no tickets are printed until that has succeeded.
+- With `--tickets`, nothing is saved or printed unless a file was read that's just what the plan
+  prints, and the trips that were made are taken from that same plan.
 
 **Where the proofs stop.** They start from the files as they were read, and end at the plan, before
 it's printed, and at the JSON that's saved. They cover the runs that finish. The searches are proved
 to give a route and compartments from which a load can be built, but the program isn't proved never
 to crash or always to end: indexes and overflow are still checked as it runs.
 
-Each proof is about one run. The evening's run plans the day again, and saves the traces and the
-deliveries of that plan. Nothing checks it against the morning's tickets, so if a file was edited in
-between, tomorrow's tickets can miss a cleanout.
+Each proof is about one run, and only `--tickets` ties the evening's to the morning's. It can't see
+an edit that changes nothing in the printout, such as one to the traces of a truck with no load.
 
 **Only tested:**
 - Reading the files and printing the plan. test/audit.py shares no code with the program. It checks
@@ -132,7 +143,9 @@ between, tomorrow's tickets can miss a cleanout.
 - Checking `waiting`, changing a range, refusing a repeated or delivered number, and reading
   `--cancel` and `--made`. The order of the saved lists, that the rest of the saved file is as
   today's, and that saving never changes the tickets. test/weeks.py runs several days in a row, and
-  checks each printout and saved file against books that it keeps from the tickets alone.
+  checks each printout and saved file against books that it keeps from the tickets alone. It also
+  changes a row or a `--cancel` before an evening with `--tickets`, which has to save what the
+  morning's tickets say, or nothing.
 - Reading and saving `round_kg`, and that a printed ticket adds up. test/rounding.py compares whole
   printouts with and without a step.
 - That the command hands each of those proved steps the right result of the one before.

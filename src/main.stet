@@ -2,9 +2,9 @@
 import cli
 import io
 import system
-import ./cooperative { InvalidInput, InvalidOption }
-import ./orders
-import ./plan
+import ./cooperative { Cooperative, InvalidInput, InvalidOption }
+import ./orders { Order }
+import ./plan { Plan }
 import ./report
 import ./tomorrow
 import ./trips_made
@@ -19,6 +19,7 @@ data Options {
   save: cli.File?,  // write tomorrow's cooperative file, which must not exist yet
   cancel: List<Text>,  // drop this order from the waiting list
   made: List<Text>,  // this truck made only its first COUNT trips
+  tickets: cli.File?,  // refuse to go on unless the plan is this printout of the morning's
 }
 
 Options is cli.Cli {
@@ -26,7 +27,24 @@ Options is cli.Cli {
   orders as "ORDERS",
   save as "--save FILE",
   cancel as "--cancel ORDER",
-  made as "--made TRUCK=COUNT"
+  made as "--made TRUCK=COUNT",
+  tickets as "--tickets FILE"
+}
+
+// Fails unless the file is just what this plan prints when every trip is made.
+fn check_morning(file: cli.File, planned: Plan, day: Cooperative, cancelled: [Order]) {
+  claim if succeeds {
+    any io.read(_, _) returned morning {
+      morning == report.write(planned.rounded(day.step_kg()), day.mill, cancelled).bytes
+    }
+  }
+
+  morning = io.read(file.path())
+  if morning != report.write(planned.rounded(day.step_kg()), day.mill, cancelled).bytes {
+    fail InvalidInput {
+      message: "this isn't the morning's plan: give the same files and --cancel options as then",
+    }
+  }
 }
 
 // Plans the day, saves tomorrow's file if that's asked for, and returns the tickets.
@@ -36,6 +54,15 @@ fn run_day(options: Options) -> Text {
 
   // A run that's refused saves nothing.
   claim if fails { io.save_new never returned _ }
+
+  // With --tickets, nothing is saved or printed unless the plan is the morning's, and the trips
+  // that were made are taken from that very plan.
+  claim if options.tickets is not none and succeeds { check_morning returned _ }
+  claim before io.save_new(_, _) { options.tickets is none or check_morning returned _ }
+  claim before trips_made.keep(kept_from, _, _) {
+    options.tickets is none
+      or any check_morning(_, checked, _, _) returned _ { identical(checked, kept_from) }
+  }
 
   (day, waiting) = {
     known = cooperative.parse(io.read_text(options.cooperative.path()))
@@ -50,6 +77,7 @@ fn run_day(options: Options) -> Text {
   }
 
   planned = plan.make(day, wanted)
+  if options.tickets is some(file) { check_morning(file, planned, day, cancelled) }
   made = trips_made.counts(options.made, day.trucks, planned)
   printed = trips_made.keep(planned, made, wanted).rounded(day.step_kg())
   tickets = report.write(printed, day.mill, cancelled)

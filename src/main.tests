@@ -956,13 +956,8 @@ test "the evening is refused if a row was deleted since the morning" with scenar
 }
 
 test "the evening is refused if it forgets the morning's --cancel" with scenarios {
-  waiting = `
-    "waiting": [
-      { "order": "109", "farm": "Pen ar Hoat", "feed": "pig", "min_kg": 7000, "max_kg": 8000 }
-    ],
-    `
   with_tool(() => {
-    write_with_trucks("coop", [iveco(9000, [7000, 5500, 3500])], more: waiting)
+    write_tuesday()
     write_orders("orders", ["201,Kerbrat,dairy,4000,4500"])
     write_file("printed.txt", run_command("coop orders --cancel 109").stdout)
     expect run_command("coop orders --tickets printed.txt --save next") == not_the_mornings()
@@ -1033,5 +1028,53 @@ test "the printout is checked after the CSV, and before --made" with scenarios {
       == refusal(2, `"x": no such file or folder`)
     expect run_command("coop orders --tickets other --made T=1") == not_the_mornings()
     expect read_file("next") is none
+  })
+}
+
+// Order 109 waits, and 101 was delivered.
+fn write_tuesday() {
+  left = `
+    "waiting": [
+      { "order": "109", "farm": "Pen ar Hoat", "feed": "pig", "min_kg": 7000, "max_kg": 8000 }
+    ],
+    "delivered": ["\u202f101"],
+    `
+  write_with_trucks("coop", [iveco(9000, [7000, 5500, 3500])], more: left)
+}
+
+test "a no-break space doesn't make a waiting order a new one" with scenarios {
+  tickets = """
+    == Iveco, trip 1: 7400 of 9000 kg, about 55 km
+    Compartment  First  Feed       kg  Full  Order  Farm         Traces afterward
+    1 (7000 L)   -      pig      4144   98%  109    Pen ar Hoat  pig
+    2 (5500 L)   -      pig      3256   98%  109    Pen ar Hoat  pig
+    3 (3500 L)   -      (empty)     0    0%  -      -            (clean)
+
+    Unload  First  Farm         Order  Feed    kg  Agreed kg  From
+    1       -      Pen ar Hoat  109    pig   7400  7000-7400  1, 2
+    Pipe's traces afterward: pig
+
+    == Totals
+    Loads: 1, with 7400 kg
+    Orders: 1 loaded, 0 waiting
+    Cleanouts: 0 of compartments, 0 of pipes
+
+    """
+  with_tool(() => {
+    write_tuesday()
+    write_orders("orders", [
+      "109\u{a0},\u{a0}Pen ar Hoat,pig,7000,7400\u{202f}",
+      "\u{a0},,\u{202f},,",
+    ])
+    expect run_command("coop orders") == CommandResult { stdout: tickets }
+  })
+}
+
+test "a no-break space doesn't get a delivered order loaded again" with scenarios {
+  with_tool(() => {
+    write_tuesday()
+    write_orders("orders", ["101\u{a0},Kerbrat,dairy,4000,4500"])
+    expect run_command("coop orders")
+      == refusal(1, "in the orders, line 2: order 101 was already delivered")
   })
 }

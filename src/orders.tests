@@ -191,3 +191,70 @@ test "a number that's only like a delivered one is accepted" {
   number = each("9", "090", "901")
   expect merged([], "{number},Kerbrat,pig,1,2") == "{number}: 1-2"
 }
+
+// Unicode's category Zs, without the plain space.
+const other_spaces = "\u{a0}\u{1680}\u{2000}\u{2001}\u{2002}\u{2003}\u{2004}\u{2005}\u{2006}"
+  + "\u{2007}\u{2008}\u{2009}\u{200a}\u{202f}\u{205f}\u{3000}"
+
+// The orders of a day whose two files have `~` wherever a space may go, or what's said to be wrong.
+fn day_spaced_by(space: Str, file: Str, rows: Str) -> (List<Order>, Text) {
+  {
+    known = cooperative.parse(file.replace("~", space))
+    (parse(rows.replace("~", space), known, waiting(known)), "")
+  } catch e {
+    ([], e.message)
+  }
+}
+
+// Keeps some of the `~` marks, with a tab here and there if that's asked for.
+fn with_some_marks(text: Str, has_tabs: Bool, edit rng: random.Rng) -> Text {
+  marks: List<Text> = ["", "", "~", "~~", " ~ ", if has_tabs { "~\t~" } else { "~" }]
+  var marked = ""
+  for at, part in text.split('~').list() {
+    marked += if at == 0 { part } else { marks[rng.below(marks.size)] + part }
+  }
+
+  marked
+}
+
+test "wherever a space is ignored, so is any other space separator" {
+  var rng = random.new(u64(each(0..30)))
+  space = "{each(other_spaces.char_list())}"
+  lists = `
+    ~"waiting"~:~[~{ "order": "~7~", "farm": "~Kerbrat~", "feed": "~pig~",
+    ~"min_kg":~10~, "max_kg": 20 }~],~"delivered": ["~90~"~,~"a\"~", "b\\"~],~"trucks"
+    `
+  file = with_some_marks("~" + example.replace(`"trucks"`, lists) + "~", false, edit rng)
+
+  // Some rows repeat a number, or have a mistake.
+  var rows = "~Order~,~farm~,~feed~,~min_kg~,~max_kg~\n"
+  for _ in 0..rng.below(4) {
+    number = ["1", "2", "3", "4", "7", "7", "90", ""][rng.below(8)]
+    farm = ["~Kerbrat~", "\"~Kerbrat~\"", "~Kerbrat~", "~Pen ar Hoat~"][rng.below(4)]
+    rows += if rng.below(4) == 0 { "~,\"~\",~\n" } else { "~{number}~,{farm},~pig~,~1~,~2~\n" }
+  }
+
+  rows = with_some_marks(rows.replace(",", each(",", ";")), rng.below(4) == 0, edit rng)
+  expect day_spaced_by(space, file, rows) == day_spaced_by(" ", file, rows)
+}
+
+test "spaces inside a name or a number have to match" {
+  expect complaint("7,Pen\u{a0}ar Hoat,pig,1,2").starts_with("line 2: unknown farm")
+  expect complaint("7,Kerbrat,pig,1,1\u{202f}000").starts_with("line 2: max_kg must be")
+  expect merged([waits_7.replace("7", "7\u{a0}a")], "7 a,Kerbrat,pig,1,2")
+    == "7\u{a0}a: 10-20, 7 a: 1-2"
+}
+
+test "nothing else that's blank counts as a space" {
+  blank = each("\u{200b}", "\u{2028}", "\u{85}", "\u{b}", "\"\n\"")
+  expect complaint("{blank},,,,").contains("line 2")
+  expect complaint("7,Kerbrat,pig,1,2{blank}").contains("line 2")
+}
+
+test "a farm or a feed whose own name ends in a no-break space can be ordered for" {
+  known = cooperative.parse(
+    example.replace("Pen ar Hoat", "Kerbrat\u{a0}").replace("layer", "layer\u{a0}")
+  )
+  orders = parse("{header}1,Kerbrat\u{a0},layer\u{a0},1,2\n2,Kerbrat,pig,1,2", known, [])
+  expect orders.map(order => order.farm.name[..]) == ["Kerbrat\u{a0}", "Kerbrat"]
+}

@@ -70,6 +70,10 @@ None.
   by commas, `;;;;` is a cell with something in it.
 - Spaces around a waiting order's number, farm or feed are ignored, as they are in the CSV. So are
   those around a number in `delivered`. Otherwise numbers have to match exactly: 7 isn't 007.
+- Any space separator may stand between the JSON's names, values and brackets, as a space may.
+- Spaces aren't ignored in the names that `feeds`, `farms` and `trucks` give, or on the command line.
+  If a farm's or a feed's own name begins or ends with a no-break space, an order that spells it
+  just so is for that farm or feed.
 - All of `waiting` is checked, even an order that's cancelled or that the CSV gives a new range.
 - A mistake in the cooperative's file is reported first, then one in `--cancel`, in the CSV, in
   `--tickets`, in `--made`, and last a file that can't be saved.

@@ -34,6 +34,9 @@ line or a file that can't be read or saved, and 3 if the tickets couldn't be wri
 commas or semicolons, with the columns `order`, `farm`, `feed`, `min_kg` and `max_kg`. List the most
 urgent first. Empty rows below the header, such as `;;;;`, are skipped.
 
+In both files, a no-break space or any other of Unicode's space separators is ignored wherever a
+plain space is, as it is around a cell. Spaces inside a name or a number have to match.
+
 ## Rounding to the mill's step
 
 With `"round_kg": 50`, the day is planned as usual, and then each compartment's weight is rounded
@@ -150,7 +153,8 @@ an edit that changes nothing in the printout, such as one to the traces of a tru
   printouts with and without a step.
 - That the command hands each of those proved steps the right result of the one before.
 - That a save is whole or not at all, through kills, power cuts, a failing disk and a second run.
-- That empty rows change nothing, and that no other row is skipped.
+- That empty rows change nothing, that no other row is skipped, and that every kind of space is
+  ignored in the same places.
 - That distances are right and the same both ways, against other formulas.
 - That on trucks of up to 16 compartments, no order waits while it could join a load, as that load
   is or after it swaps trucks with one other. On small trucks, finished plans are checked by trying

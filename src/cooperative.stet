@@ -2,6 +2,7 @@
 // read from JSON and written back.
 import json { Json }
 import ./location { Location }
+import ./spaces
 
 // Kilograms, litres and the like. The bound keeps the product of two amounts within an Int.
 pub type Amount = Int where 1 <= it <= 1_000_000_000
@@ -59,7 +60,8 @@ pub data InvalidInput { message: Text }
 // An option that doesn't suit the day's trucks or orders.
 pub data InvalidOption { message: Text }
 
-pub fn parse(text: Str) -> Cooperative {
+pub fn parse(file: Str) -> Cooperative {
+  text = spaces.plain_in_json(file)
   cooperative = json.decode_strict<Cooperative>(text) catch e {
     number = waiting_order_at(e.path, text) else fail InvalidInput { message: "{e}" }
     fail InvalidInput { message: "waiting order {number}: {e}" }
@@ -98,7 +100,7 @@ fn waiting_order_at(path: Str, text: Str) -> Name? {
 
 // Spaces are ignored, as they are around the number in an order.
 pub fn Cooperative.has_delivered(self, number: Str) -> Bool {
-  @delivered.any(listed => listed.trim() == number)
+  @delivered.any(listed => spaces.trim(listed) == number)
 }
 
 fn check_distinct(kind: Str, names: [Str]) {

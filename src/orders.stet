@@ -2,8 +2,9 @@
 import csv
 import json
 import ./cooperative {
-  Amount, Cooperative, Farm, Feed, InvalidInput, InvalidOption, Name, WaitingOrder,
+  Amount, Cooperative, Farm, Feed, InvalidInput, InvalidOption, Name, WaitingOrder, is_name,
 }
+import ./spaces
 
 pub data Order { id: Name, farm: Farm, feed: Feed, min_kg: Amount, max_kg: Amount }
   where min_kg <= max_kg
@@ -21,14 +22,14 @@ pub fn Turns.of(self, order: Order) -> Int {
   @by_id.get(order.id) else panic("the order is one of the day's")
 }
 
-data Row { order: Name, farm: Text, feed: Text, min_kg: Text, max_kg: Text }
+data Row { order: Text, farm: Text, feed: Text, min_kg: Text, max_kg: Text }
 Row is csv.Csv
 
 // The orders that an earlier day left waiting, checked as rows of the CSV are.
 pub fn waiting(known: Cooperative) -> List<Order> {
   var orders = List<Order>(), ids = Set<Text>()
   for listed in known.waiting {
-    row = Row.of(listed)
+    row = Row.of(listed).trimmed(known, spaces.trim)
     place = "waiting order {row.order}"
     if not ids.add(row.order) { fail mistake(place, "it's listed twice") }
     if known.has_delivered(row.order) { fail mistake(place, "it was already delivered") }
@@ -45,6 +46,17 @@ fn Row.of(listed: WaitingOrder) -> Row {
     feed: listed.feed.trim(),
     min_kg: "{listed.min_kg}",
     max_kg: "{listed.max_kg}",
+  }
+}
+
+// A farm's or a feed's own name may end in a no-break space, so one that's known is left as it is.
+fn Row.trimmed(self, known: Cooperative, trim: fn(Str) -> Text) -> Row {
+  Row {
+    order: trim(@order),
+    farm: if known.farms.any(listed => listed.name == @farm) { @farm } else { trim(@farm) },
+    feed: if known.feeds.any(listed => listed.name == @feed) { @feed } else { trim(@feed) },
+    min_kg: trim(@min_kg),
+    max_kg: trim(@max_kg),
   }
 }
 
@@ -97,11 +109,12 @@ spec fn begins_with(orders: [Order], waiting: [Order]) -> Bool {
 fn parse_rows(text: Str, known: Cooperative, waiting: [Order]) -> List<Order> {
   claim if succeeds { begins_with(result, waiting) }
 
-  // A French spreadsheet separates its cells with semicolons. Empty rows could sway the guess.
-  separator = csv.guess_separator(blank_empty_rows(blank_empty_rows(text, ','), ';'))
+  // A French spreadsheet separates its cells with semicolons. Empty rows could sway the guess, and
+  // so could spaces that aren't plain.
+  separator = csv.guess_separator(blank_empty_rows(blank_empty_rows(spaces.plain(text), ','), ';'))
   filled = blank_empty_rows(text, separator)
   var reader = csv.named_reader(filled, separator)
-  reader.rename_columns(name => name.trim().lower_ascii())
+  reader.rename_columns(name => spaces.trim(name).lower_ascii())
   for column in csv.column_names<Row>() {
     if not reader.names.has(column) { fail mistake("line 1", "there's no column named {column}") }
   }
@@ -109,6 +122,12 @@ fn parse_rows(text: Str, known: Cooperative, waiting: [Order]) -> List<Order> {
   var orders = copy waiting, ids = Set<Text>()
   while reader.next() {
     row = reader.decode<Row>(csv.RecordOptions { trim_cells: true })
+      .trimmed(known, spaces.trim_cell)
+    if not is_name(row.order) {
+      problem = "must not be blank or hold control characters"
+      fail InvalidInput { message: "order: {problem}, on line {reader.line}" }
+    }
+
     place = "line {reader.line}"
     if not ids.add(row.order) { fail mistake(place, "order {row.order} is listed twice") }
     if known.has_delivered(row.order) {
@@ -133,7 +152,7 @@ fn blank_empty_rows(text: Str, separator: csv.Separator) -> Text {
 
   // Invalid CSV is left for `parse_rows` to report, after any mistake in the rows above it.
   while (reader.next() catch _ { false }) {
-    if not is_header and reader.row.all(cell => cell.bytes.all(byte => byte == ' ')) {
+    if not is_header and reader.row.all(cell => cell.char_list().all(spaces.is_space)) {
       lines[reader.line - 1] = ""
     }
 

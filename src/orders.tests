@@ -57,7 +57,7 @@ test "an empty row counts in the line numbers" {
 
 // A row of up to eight cells that hold nothing but spaces.
 fn empty_cells(edit rng: random.Rng) -> List<Text> {
-  kinds: List<Text> = ["", "", " ", "   ", `""`, `" "`]
+  kinds: List<Text> = ["", "", " ", "   ", "\u{a0}", `""`, `" "`]
   List.filled_by(1 + rng.below(8), _ => kinds[rng.below(kinds.size)])
 }
 
@@ -99,7 +99,7 @@ test "a row with anything in any cell isn't skipped" {
   (separator, other) = each((",", ";"), (";", ","))
   var cells = empty_cells(edit rng)
   cells[rng.below(cells.size)] =
-    each("x", " 0 ", "\t", "\u{a0}", other, "\"{separator}\"", `""""`, "\"\n\"", "\"")
+    each("x", " 0 ", "\t", "\u{200b}", other, "\"{separator}\"", `""""`, "\"\n\"", "\"")
   rows = "{header}7,Kerbrat,pig,1,2\n".replace(",", separator) + cells.join(separator)
   expect outcome(rows).1.contains("line 3")
 }

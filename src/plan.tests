@@ -178,3 +178,64 @@ test "a generated day keeps the rules of orders, nearness and trips" {
     }
   }
 }
+
+test "a load carries as much as one that's known to work, unless it has fewer cleanouts" {
+  // Each order may now get far less than the room that it's known to have.
+  tight = known_load(each(0..60), slack_kg: 1)
+  orders = tight.orders()
+    .map(order => Order { ..order, min_kg: order.min_kg * 2 / 3, max_kg: order.min_kg })
+  load = make(day_with([tight.truck]), orders).rounds[0][0]
+  expect (compartments_cleaned(load), -load.kg()) <= (compartments_cleaned(tight), -tight.kg())
+}
+
+// The fewest cleanouts and then the most feed, from trying each order in every set of the
+// compartments that the orders before it leave. It shares no code with the planner's searches.
+fn best_of_all_ways(truck: Truck, orders: [Order]) -> (Int, Int)? {
+  sets = 1 << truck.compartments.size
+  var best = List<(Int, Int)?>.filled(sets, (0, 0))
+  for order in orders {
+    var alone: List<(Int, Int)> = [(0, 0)]
+    for compartment in truck.compartments {
+      is_cleaned = compartment.carried.any(name => order.feed.never_after.has(name))
+      room_kg = compartment.litres * order.feed.kg_per_m3 / 1000
+      alone.append(alone.map(((cleaned, kg)) => (cleaned + Int(is_cleaned), kg + room_kg)))
+    }
+
+    best = List.filled_by(sets, set => {
+      var least: (Int, Int)? = none, own = set
+      while own > 0 {
+        if alone[own].1 >= order.min_kg and best[set - own] is some((cleaned, minus_kg)) {
+          cost = (cleaned + alone[own].0, minus_kg - min(alone[own].1, order.max_kg))
+          least = min(least else cost, cost)
+        }
+
+        own = (own - 1) & set
+      }
+
+      least
+    })
+  }
+
+  (cleaned, minus_kg) = try best[sets - 1]
+  (cleaned, min(-minus_kg, truck.max_kg))
+}
+
+test "no way to fit a load with as few cleanouts carries more feed" {
+  var rng = random.new(u64(each(0..80)))
+  var truck = truck_of(
+    16_000 + rng.below(20_000),
+    List.filled_by(10 + rng.below(4), _ => 1000 + rng.below(4000)),
+  )
+  for edit compartment in truck.compartments {
+    if rng.below(3) == 0 { compartment.carried = [Kind.all[rng.below(4)].name] }
+  }
+
+  count = 4 + rng.below(6)
+  orders = List.filled_by(count, _ => {
+    min_kg = (4000 + rng.below(16_000)) / count
+    order_of(Kind.all[rng.below(4)], min_kg, min_kg + rng.below(2 * min_kg))
+  })
+
+  load = make(day_with([truck]), orders).rounds[0][0]
+  expect best_of_all_ways(truck, load.orders()) == (compartments_cleaned(load), load.kg())
+}

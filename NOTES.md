@@ -33,6 +33,8 @@ None.
     deliveries.
 16. With `--tickets`, the saved traces, deliveries and waiting orders are those of the morning's
     printout, less the trips that weren't made.
+17. On a truck of up to 16 compartments, no way to fit a load with as few cleanouts carries more
+    feed, before rounding.
 
 ## Other rules
 - Orders are placed as they're listed. When loads are moved about for one, the orders that wait are

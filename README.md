@@ -133,8 +133,9 @@ src/tomorrow.stet and src/main.stet):
 
 **Where the proofs stop.** They start from the files as they were read, and end at the plan, before
 it's printed, and at the JSON that's saved. They cover the runs that finish. The searches are proved
-to give a route and compartments from which a load can be built, but the program isn't proved never
-to crash or always to end: indexes and overflow are still checked as it runs.
+to give a route and compartments from which a load can be built, except that the exact search for
+the most feed has its answer checked on every call. The program isn't proved never to crash or
+always to end: indexes and overflow are still checked as it runs.
 
 Each proof is about one run, and only `--tickets` ties the evening's to the morning's. It can't see
 an edit that changes nothing in the printout, such as one to the traces of a truck with no load.
@@ -167,10 +168,13 @@ an edit that changes nothing in the printout, such as one to the traces of a tru
 - That on a truck of up to 16 compartments, a load gets the compartments and the unloading order
   with the fewest cleanouts. Small loads are checked by trying every way, and large ones against
   loads that are known to work.
+- That on such a truck, no way to fit a load with as few cleanouts carries more feed, before
+  rounding. Loads of up to 13 compartments are checked against every way, and loads of up to 16
+  against ones that are known to work.
 
 The plan as a whole isn't always the best possible. Orders are grouped one at a time, so "no room"
 means that the planner found none, and another grouping might carry the order. Each load is arranged
 without looking ahead to the truck's next trip. On a truck with many compartments, the searches for
-the most feed and the shortest route settle for what they've found after a fixed number of steps.
-With twelve compartments, that can leave a few hundred kilograms behind. With more than 16, it can
-also cost a cleanout, or leave an order waiting.
+the shortest route and for the fewest compartments in use settle for what they've found after a
+fixed number of steps. With more than 16, so do the others, which can leave feed behind, cost a
+cleanout, or leave an order waiting.

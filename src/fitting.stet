@@ -1,5 +1,7 @@
 // Searches for which order gets each compartment, by branch and bound. An answer has an owner for
 // each compartment: a position in `orders`, or none if it stays empty.
+part least_cost
+
 import ./cleanouts
 import ./cooperative { Feed, Truck }
 import ./exact_fit
@@ -67,6 +69,33 @@ pub fn best_fit(truck: Truck, orders: [Order], known: [Int?]) -> List<Int?> {
   improve(truck, orders, cleaner).owners
 }
 
+// Settles what `best_fit` may leave open, on a truck of up to 16 compartments: whether a fit with
+// the fewest cleanouts, which are `cleaned`, carries more than `kg`. If so, it returns the one that
+// the search would find with no limit on its steps.
+pub fn fuller_fit(truck: Truck, orders: [Order], cleaned: Int, kg: Int) -> List<Int?>? {
+  proved require orders.sum(order => order.min_kg) <= truck.max_kg
+  claim if result is some(owners) { is_fit(truck, orders, owners) }
+
+  count = truck.compartments.size
+  if count > exact_fit.most_compartments { return none }
+  if kg == min(truck.max_kg, orders.sum(order => order.max_kg)) { return none }
+
+  search = Search.new(truck, orders, counts_cleanouts: true)
+  limit = Cost { cleanouts: cleaned, unused_kg: truck.max_kg - kg - 1, compartments: count }
+  var partial = search.start()
+  least = try search.least_cost(partial, limit)
+  while partial.decided < count {
+    invariant search.is_consistent(partial)
+
+    branches = search.branches(partial)
+    partial = branches.last_where(branch => search.least_cost(branch, least) is not none)
+      else panic("one of the branches has the least cost")
+  }
+
+  if search.bound(partial) is none { panic("the least cost is that of a fit") }
+  partial.owners
+}
+
 fn improve(truck: Truck, orders: [Order], known: [Int?]) -> Partial {
   proved require is_fit(truck, orders, known)
   claim is_fit(truck, orders, result.owners)
@@ -116,6 +145,7 @@ Cost is Ordered
 // totals cover it and the bins after it.
 data Bin {
   position: Int,
+  litres: Int,
   room_kg: List<Int>,
   needs_cleanout: List<Bool>,
   litres_onward: Int,
@@ -169,7 +199,14 @@ fn Search.new(truck: Truck, orders: [Order], counts_cleanouts: Bool) -> Search {
       if not needs_cleanout[at] { clean_kg_onward[at] += kg }
     }
 
-    bins.push(Bin { position, room_kg, needs_cleanout, litres_onward, clean_kg_onward })
+    bins.push(Bin {
+      position,
+      litres: compartment.litres,
+      room_kg,
+      needs_cleanout,
+      litres_onward,
+      clean_kg_onward,
+    })
   }
 
   bins.reverse()

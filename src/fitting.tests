@@ -79,4 +79,13 @@ test "the search does as well as trying every way" {
     some(owners) => expect least is not none and cost_of(truck, orders, owners) == least
     none => expect least is none
   }
+
+  // Ties go the same way as in the search, which on so small a truck never runs out of steps.
+  if least is some((cleaned, minus_kg, _)) {
+    expect fuller_fit(truck, orders, cleaned, -minus_kg) is none
+    fuller = fuller_fit(truck, orders, cleaned, rng.below(-minus_kg)) else panic("there's more")
+    expect cost_of(truck, orders, fuller) == least
+    known = any_fit(truck, orders) else panic("there's a fit")
+    expect fuller == best_fit(truck, orders, known) or cost_of(truck, orders, known) == least
+  }
 }

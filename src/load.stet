@@ -235,6 +235,10 @@ pub fn Load.cleans_compartment(self, at: Size) -> Bool {
     and cleanouts.is_needed(@truck.compartments[at].carried, delivery.order.feed)
 }
 
+pub fn Load.compartments_cleaned(self) -> Int {
+  List.filled_by(@truck.compartments.size, at => @cleans_compartment(at)).count(yes => yes)
+}
+
 // The truck as it comes back, with the traces that its next load has to respect.
 pub fn Load.truck_after(self) -> Truck {
   claim @leaves(result)

@@ -197,7 +197,17 @@ fn load_trip(mill: Location, truck: Truck, orders: [Order], known_fit: [Int?]) -
   claim is_permutation(orders_on(result), orders)
 
   route = unloading.best_route(mill, truck.pipe_carried, orders)
-  owners = fitting.best_fit(truck, orders, known_fit)
+  load = load_as(truck, orders, route, fitting.best_fit(truck, orders, known_fit))
+  fuller =
+    fitting.fuller_fit(truck, orders, load.compartments_cleaned(), load.kg()) else return load
+  load_as(truck, orders, route, fuller)
+}
+
+fn load_as(truck: Truck, orders: [Order], route: [Int], owners: [Int?]) -> Load {
+  proved require is_fit(truck, orders, owners)
+  proved require is_permutation(route, range_list(0, orders.size))
+  claim result.truck == truck and is_thrifty(result)
+  claim is_permutation(orders_on(result), orders)
 
   // A load numbers its orders by when they're unloaded.
   owners_in_turn = owners.map(owner => route.find(try owner))

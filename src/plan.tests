@@ -101,14 +101,10 @@ test "orders that are known to fit one truck are all loaded, though a distant on
   expect make(day_with([known.truck, lighter]), day).waiting.is_empty()
 }
 
-fn compartments_cleaned(load: Load) -> Int {
-  List.filled_by(load.truck.compartments.size, at => load.cleans_compartment(at)).count(yes => yes)
-}
-
 test "no more compartments are cleaned than in a load that's known to work" {
   known = known_load(each(0..60), slack_kg: 3000)
   load = make(day_with([known.truck]), known.orders()).rounds[0][0]
-  expect compartments_cleaned(load) <= compartments_cleaned(known)
+  expect load.compartments_cleaned() <= known.compartments_cleaned()
 }
 
 test "no compartment is cleaned when the orders could swap compartments instead" {
@@ -133,7 +129,7 @@ test "no compartment is cleaned when the orders could swap compartments instead"
   load =
     make(day_with([truck]), wanted.map(((kind, kg)) => order_of(kind, kg, kg + 500))).rounds[0][0]
   expect load.deliveries.size == 12
-  expect compartments_cleaned(load) == 0
+  expect load.compartments_cleaned() == 0
 }
 
 test "a waiting order says whether any truck could carry it" {
@@ -185,7 +181,7 @@ test "a load carries as much as one that's known to work, unless it has fewer cl
   orders = tight.orders()
     .map(order => Order { ..order, min_kg: order.min_kg * 2 / 3, max_kg: order.min_kg })
   load = make(day_with([tight.truck]), orders).rounds[0][0]
-  expect (compartments_cleaned(load), -load.kg()) <= (compartments_cleaned(tight), -tight.kg())
+  expect (load.compartments_cleaned(), -load.kg()) <= (tight.compartments_cleaned(), -tight.kg())
 }
 
 // The fewest cleanouts and then the most feed, from trying each order in every set of the
@@ -237,5 +233,5 @@ test "no way to fit a load with as few cleanouts carries more feed" {
   })
 
   load = make(day_with([truck]), orders).rounds[0][0]
-  expect best_of_all_ways(truck, load.orders()) == (compartments_cleaned(load), load.kg())
+  expect best_of_all_ways(truck, load.orders()) == (load.compartments_cleaned(), load.kg())
 }

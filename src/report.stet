@@ -111,9 +111,7 @@ fn totals(plan: Plan) -> Text {
       deliveries += trip.deliveries.size
       kg += trip.kg()
       pipes += trip.pipe.cleanouts()
-      for at in 0..trip.truck.compartments.size {
-        if trip.cleans_compartment(at) { compartments += 1 }
-      }
+      compartments += trip.compartments_cleaned()
     }
   }
 

@@ -1189,3 +1189,65 @@ test "sixteen compartments take every maximum" with scenarios {
     expect run_command("coop orders") == CommandResult { stdout: tickets }
   })
 }
+
+test "an order doesn't wait while the same order, listed later, is loaded" with scenarios {
+  tickets = """
+    == Big, trip 1: 21000 of 21000 kg, about 29 km
+    Compartment  First  Feed    kg  Full  Order  Farm     Traces afterward
+    1 (15000 L)  -      pig   9000  100%  3      Kerbrat  pig
+    2 (13500 L)  -      pig   8000   98%  4      Le Goff  pig
+    3 (7000 L)   -      pig   4000   95%  2      Kerbrat  pig
+
+    Unload  First  Farm     Order  Feed    kg  Agreed kg  From
+    1       -      Le Goff  4      pig   8000  8000-8000  2
+    2       -      Kerbrat  2      pig   4000  4000-4000  3
+    3       -      Kerbrat  3      pig   9000  9000-9000  1
+    Pipe's traces afterward: pig
+
+    == Small, trip 1: 5000 of 5000 kg, about 29 km
+    Compartment  First  Feed    kg  Full  Order  Farm     Traces afterward
+    1 (5000 L)   -      pig   3000  100%  5      Kerbrat  pig
+    2 (3500 L)   -      pig   2000   95%  1      Kerbrat  pig
+
+    Unload  First  Farm     Order  Feed    kg  Agreed kg  From
+    1       -      Kerbrat  5      pig   3000  3000-3000  1
+    2       -      Kerbrat  1      pig   2000  2000-2000  2
+    Pipe's traces afterward: pig
+
+    == Waiting
+    Order  Farm     Feed  Agreed kg  Why
+    6      Le Goff  pig   8000-8000  no room on today's trips
+
+    == Totals
+    Loads: 2, with 26000 kg
+    Orders: 5 loaded, 1 waiting
+    Cleanouts: 0 of compartments, 0 of pipes
+
+    """
+  trucks: List<cooperative.Truck> = [
+    named("Big", 21_000, [15_000, 13_500, 7000]),
+    named("Small", 5000, [5000, 3500]),
+  ]
+  yesterdays = `
+    "waiting": [
+      { "order": "1", "farm": "Kerbrat", "feed": "pig", "min_kg": 2000, "max_kg": 2000 },
+      { "order": "2", "farm": "Kerbrat", "feed": "pig", "min_kg": 4000, "max_kg": 4000 },
+      { "order": "3", "farm": "Kerbrat", "feed": "pig", "min_kg": 9000, "max_kg": 9000 },
+      { "order": "4", "farm": "Le Goff", "feed": "pig", "min_kg": 8000, "max_kg": 8000 }
+    ],
+    `
+  rows: List<Text> = [
+    "1,Kerbrat,pig,2000,2000",
+    "2,Kerbrat,pig,4000,4000",
+    "3,Kerbrat,pig,9000,9000",
+    "4,Le Goff,pig,8000,8000",
+    "5,Kerbrat,pig,3000,3000",
+    "6,Le Goff,pig,8000,8000",
+  ]
+  (more, first_row) = each(("", 0), (yesterdays, 4))
+  with_tool(() => {
+    write_with_trucks("coop", trucks, more: more)
+    write_orders("orders", rows[first_row..])
+    expect run_command("coop orders") == CommandResult { stdout: tickets }
+  })
+}

@@ -78,6 +78,22 @@ pub spec fn is_outranked(order: Int, orders: [Order], trucks: [Truck], groups: [
   0 <= order < orders.size and trips_able(orders[order], trucks) <= placed_before(order, groups)
 }
 
+// It's for the same farm and feed, and its minimum is no larger, so it fits wherever the other does.
+pub spec fn can_stand_in(order: Order, other: Order) -> Bool {
+  identical(order.farm, other.farm) and order.feed == other.feed and order.min_kg <= other.min_kg
+}
+
+// No order waits while a less urgent one has a place that it could take.
+pub spec fn passes_none_over(orders: [Order], groups: [Group]) -> Bool {
+  every later in 0..orders.size {
+    every earlier in 0..later {
+      if can_stand_in(orders[earlier], orders[later]) and places_of(later, groups) > 0 {
+        places_of(earlier, groups) > 0
+      }
+    }
+  }
+}
+
 // Each trip that could carry the order is taken, and each trip has an order that's more urgent.
 pub proof fn outranked_in_turn(order: Int, orders: [Order], trucks: [Truck], groups: [Group]) {
   require 0 <= order < orders.size and has_no_spare_trip(orders[order], trucks, groups)

@@ -5,7 +5,7 @@ import ./cooperative { Cooperative, Farm, Truck }
 import ./fitting
 import ./group_rules {
   Group, are_all_near, has_no_spare_trip, is_near, is_outranked, keeps_to_trips, outranked_in_turn,
-  placed_before, places_of, trips_of,
+  passes_none_over, placed_before, places_of, trips_of,
 }
 import ./orders { Order }
 import ./quantities { can_carry }
@@ -30,6 +30,8 @@ pub fn group(day: Cooperative, orders: [Order]) -> List<Group> {
   claim every order in 0..orders.size {
     places_of(order, result) == 1 or is_outranked(order, orders, day.trucks, result)
   }
+
+  claim passes_none_over(orders, result)
 
   limits = day.trucks.map(truck => screening.offered_by(truck))
   var board = Board { trucks: day.trucks, limits, orders, nearby_km: day.nearby_km, groups: [] }

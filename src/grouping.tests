@@ -192,3 +192,42 @@ test "no order waits while it could join a load, as it is or after a swap" {
 
   expect waiting_needlessly(trucks, orders) == []
 }
+
+// Days like these, with few farms and compartments, are where loads are moved about the most.
+test "an order is never passed over for a later one like it, and nor does one lose its place" {
+  var rng = random.new(u64(each(0..100)))
+  for _ in 0..40 {
+    trucks = List.filled_by(2 + rng.below(2), at => {
+      sizes = List<Int>.filled(2 + rng.below(2), 30_000)
+      truck_of(if at == 0 { 15_000 + rng.below(10_000) } else { 4000 + rng.below(6000) }, sizes)
+    })
+
+    var orders = List<Order>(), before = List<Int>()
+    for added in 0..10 {
+      // Often it's a waiting order again, or a little more.
+      orders.push(
+        if not before.is_empty() and rng.below(2) == 0 {
+          again = orders[before[rng.below(before.size)]]
+          kg = again.min_kg + 500 * rng.below(3)
+          Order { ..again, min_kg: kg, max_kg: kg }
+        } else {
+          pig(1000 + 1000 * rng.below(9), 5 * rng.below(3))
+        }
+      )
+
+      after = waiting_of(trucks, orders)
+      expect after.all(order => order == added or before.has(order))
+      for order in after {
+        for later in order + 1..orders.size {
+          is_alike = orders[later].farm == orders[order].farm
+            and orders[later].min_kg >= orders[order].min_kg
+          expect not is_alike or after.has(later)
+        }
+      }
+
+      before = after
+    }
+
+    expect waiting_needlessly(trucks, orders) == []
+  }
+}

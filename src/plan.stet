@@ -4,7 +4,7 @@ part proofs/plan
 import ./cooperative { Amount, Cooperative, Truck }
 import ./fitting
 import ./group_rules {
-  Group, are_all_near, has_no_spare_trip, is_near, is_outranked, placed_before, places_of,
+  Group, are_all_near, can_stand_in, has_no_spare_trip, is_near, is_outranked, passes_none_over, placed_before, places_of,
   trips_able, trips_of,
 }
 import ./grouping
@@ -45,6 +45,7 @@ pub fn make(day: Cooperative, orders: [Order]) -> Plan {
 
   claim every left in result.waiting { left.has_true_reason(day.trucks) }
   claim result.serves_urgent_first(orders, day.trucks)
+  claim result.keeps_turns(orders)
 
   groups = grouping.group(day, orders)
   rounds = List.filled_by(
@@ -145,6 +146,15 @@ spec fn Plan.serves_urgent_first(self, orders: [Order], trucks: [Truck]) -> Bool
   every at, order in orders {
     @times_loaded(order) > 0
       or trips_able(order, trucks) <= orders[..at].count(earlier => @times_loaded(earlier) > 0)
+  }
+}
+
+// If an order is loaded, so is each more urgent one for its farm and feed whose minimum is no larger.
+spec fn Plan.keeps_turns(self, orders: [Order]) -> Bool {
+  every at, order in orders {
+    @waiting.map(left => left.order).count_of(order) > 0 or every earlier in 0..at {
+      if can_stand_in(orders[earlier], order) { @times_loaded(orders[earlier]) > 0 }
+    }
   }
 }
 

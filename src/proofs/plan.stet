@@ -34,11 +34,13 @@ proof fn accounts_for_orders(plan: Plan, groups: [Group], trucks: [Truck], order
       or (places_of(at, groups) == 0 and is_outranked(at, orders, trucks, groups))
   }
 
+  require passes_none_over(orders, groups)
   require identical(
     plan.waiting.map(left => left.order),
     unplaced(orders.size, groups).map(at => orders[at]),
   )
   claim plan.has_each_once(orders) and plan.serves_urgent_first(orders, trucks)
+  claim plan.keeps_turns(orders)
 
   prove every order: Order {
     plan.times_loaded(order) == groups.sum(group => copies(order, group.members, orders))

@@ -35,11 +35,16 @@ None.
     printout, less the trips that weren't made.
 17. On a truck of up to 16 compartments, no way to fit a load with as few cleanouts carries more
     feed, before rounding.
+18. Before `--made`, no order waits while a less urgent one for the same farm and feed, with the same
+    or a larger minimum, is loaded.
 
 ## Other rules
 - Orders are placed as they're listed. When loads are moved about for one, the orders that wait are
   offered the room that's freed before any later order is. They're also offered room when one of
   them could join a new load by a swap.
+- If a place that's found in that way would break rule 18, the most urgent such waiting order gets it
+  instead, from the least urgent such order. The orders that wait are then offered room again. That's
+  all settled before the next order's turn, and only then does an order have a place (rule 8).
 - An order that gets no place in any other way tries a swap before it waits, and again whenever it's
   offered room. Two loads on different trucks exchange trips, each keeping all of its orders, and
   the order joins one of them. The other may be for farms at any distance. A swap may cost

@@ -114,7 +114,9 @@ traces, and their orders wait, as "trip not made".
   carry it alone.
 - If an order waits, then for each trip that could carry it, a more urgent order is loaded, though
   not always on that trip.
-- No step of the planner takes an order's place away without giving it another.
+- No order waits while a less urgent one for the same farm and feed, with the same or a larger
+  minimum, is loaded.
+- An order that has a place when the next order's turn comes never loses it, though it may be moved.
 - Two loads that swap trucks each keep all of their orders.
 
 **Proved** of each step in carrying a day over (src/orders.stet, src/trips_made.stet,

@@ -78,7 +78,8 @@ pub spec fn is_outranked(order: Int, orders: [Order], trucks: [Truck], groups: [
   0 <= order < orders.size and trips_able(orders[order], trucks) <= placed_before(order, groups)
 }
 
-// It's for the same farm and feed, and its minimum is no larger, so it fits wherever the other does.
+// It's for the same farm and feed, and its minimum is no larger, so it fits wherever the other
+// does.
 pub spec fn can_stand_in(order: Order, other: Order) -> Bool {
   identical(order.farm, other.farm) and order.feed == other.feed and order.min_kg <= other.min_kg
 }
@@ -89,6 +90,51 @@ pub spec fn passes_none_over(orders: [Order], groups: [Group]) -> Bool {
     every earlier in 0..later {
       if can_stand_in(orders[earlier], orders[later]) and places_of(later, groups) > 0 {
         places_of(earlier, groups) > 0
+      }
+    }
+  }
+}
+
+// If a turn passes over none of those that were `asking` for a place, no order is passed over.
+pub proof fn passes_none_over_in_turn(
+  order: Int,
+  orders: [Order],
+  before: [Group],
+  after: [Group],
+  asking: [Int],
+  left: [Int],
+) {
+  require passes_none_over(orders, before)
+  require every each: Int {
+    places_of(each, before) + asking.count_of(each) == Int(0 <= each <= order)
+      and places_of(each, after) + left.count_of(each) == Int(0 <= each <= order)
+      and places_of(each, before) <= places_of(each, after)
+  }
+
+  require every earlier in left {
+    every later in asking {
+      if 0 <= earlier < later < orders.size and can_stand_in(orders[earlier], orders[later]) {
+        left.has(later)
+      }
+    }
+  }
+
+  claim passes_none_over(orders, after)
+
+  prove every later in 0..orders.size {
+    every earlier in 0..later {
+      if can_stand_in(orders[earlier], orders[later]) and places_of(later, after) > 0 {
+        places_of(earlier, after) > 0
+      }
+    }
+  } by {
+    if can_stand_in(orders[earlier], orders[later]) and places_of(later, after) > 0 {
+      prove later <= order and not left.has(later)
+      if places_of(later, before) > 0 {
+        prove places_of(earlier, before) > 0
+      } else {
+        prove asking.has(later)
+        prove not left.has(earlier)
       }
     }
   }

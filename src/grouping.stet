@@ -4,8 +4,8 @@ import ./cleanouts
 import ./cooperative { Cooperative, Farm, Truck }
 import ./fitting
 import ./group_rules {
-  Group, are_all_near, has_no_spare_trip, is_near, is_outranked, keeps_to_trips, outranked_in_turn,
-  passes_none_over, placed_before, places_of, trips_of,
+  Group, are_all_near, can_stand_in, has_no_spare_trip, is_near, is_outranked, keeps_to_trips,
+  outranked_in_turn, passes_none_over, passes_none_over_in_turn, placed_before, places_of, trips_of,
 }
 import ./orders { Order }
 import ./quantities { can_carry }
@@ -45,20 +45,29 @@ pub fn group(day: Cooperative, orders: [Order]) -> List<Group> {
 
     // No order has its turn while a spare trip could carry a more urgent one.
     invariant every other in waiting { has_no_spare_trip(orders[other], day.trucks, board.groups) }
+    invariant passes_none_over(orders, board.groups)
 
-    match board.offer(order) {
-      :refused => {
-        proof outranked_in_turn(order, orders, day.trucks, board.groups)
-        waiting.push(order)
-      }
-      :joined => {}
-
-      // No waiting order fits the new group's truck, but one may join it after a swap.
-      :started => if waiting.any(other => board.find_swap(other) is not none) {
-        waiting = board.offer_again(waiting)
-      }
-      :added_by_moving => waiting = board.offer_again(waiting)
+    spec (before, asking) = (board.groups, waiting + [order])
+    waiting = board.take_turn(order, waiting)
+    prove every other: Int {
+      places_of(other, board.groups) + waiting.count_of(other) == Int(0 <= other <= order)
     }
+
+    prove every other: Int { places_of(other, board.groups) >= places_of(other, before) }
+    prove every other in waiting { asking.has(other) }
+    prove every other in 0..order {
+      placed_before(other, board.groups) >= placed_before(other, before)
+    }
+
+    prove if waiting.has(order) { is_outranked(order, orders, day.trucks, board.groups) } by {
+      prove every later in order..orders.size { places_of(later, board.groups) == 0 } by {
+        prove places_of(later, board.groups) + waiting.count_of(later) == Int(later == order)
+      }
+
+      outranked_in_turn(order, orders, day.trucks, board.groups)
+    }
+
+    proof passes_none_over_in_turn(order, orders, before, board.groups, asking, waiting)
   }
 
   spec unsorted = board.groups
@@ -107,6 +116,145 @@ spec fn Board.answers(self, earlier: Board, order: Int, placement: Placement) ->
       and every truck: Int { trips_of(truck, @groups) >= trips_of(truck, earlier.groups) }
     :added_by_moving => @adds(earlier, [order])
   }
+}
+
+// Offers a place to the next order, and any room that this makes to those that wait. Returns the
+// ones that wait then. Like `waiting`, they're in order of urgency.
+fn Board.take_turn(edit self, order: Int, waiting: [Int]) -> List<Int> {
+  proved require order < @orders.size and every other in waiting + [order] { 0 <= other <= order }
+  proved require every other in waiting { has_no_spare_trip(@orders[other], @trucks, @groups) }
+  proved require every other in waiting + [order] {
+    places_of(other, @groups) + (waiting + [order]).count_of(other) == 1
+  }
+
+  claim @has_settled(old self, waiting + [order], result)
+  claim every earlier in result {
+    every later in waiting + [order] {
+      if earlier < later and can_stand_in(@orders[earlier], @orders[later]) { result.has(later) }
+    }
+  }
+
+  asking = waiting + [order]
+  var left = match @offer(order) {
+    :refused => return asking
+    :joined => copy waiting
+
+    // No waiting order fits the new group's truck, but one may join it after a swap.
+    :started => if waiting.any(other => @find_swap(other) is not none) {
+      @offer_again(waiting)
+    } else {
+      copy waiting
+    }
+    :added_by_moving => @offer_again(waiting)
+  }
+
+  // A place that was found in this turn isn't final until no more urgent order could have it. This
+  // ends, since each round loads a more urgent order instead of a later one.
+  while find_passed_over(left, asking, @orders) is some((earlier, later)) {
+    invariant @has_settled(old self, asking, left)
+
+    prove places_of(later, @groups) == 1
+    spec (groups_before, left_before) = (@groups, left)
+    at = @groups.find_where(each => each.members.has(later)) else panic("it has just got a place")
+    @groups[at] = @with_stand_in(@groups[at], earlier, later)
+    prove every each: Int {
+      places_of(each, @groups) + Int(each == later)
+        == places_of(each, groups_before) + Int(each == earlier)
+    }
+
+    _ = left.remove(left.find(earlier) else panic("it's waiting"))
+    left.push(later)
+    left.sort()
+    prove every each: Int {
+      left.count_of(each) + Int(each == earlier) == left_before.count_of(each) + Int(each == later)
+    }
+
+    prove every each: Int { left.count_of(each) <= asking.count_of(each) }
+    prove every each in left { asking.has(each) }
+    left = @offer_again(left)
+  }
+
+  left
+}
+
+// Those that were `asking` have each gained a place or are `left`, and no spare trip suits those.
+spec fn Board.has_settled(self, earlier: Board, asking: [Int], left: [Int]) -> Bool {
+  @is_same_day(earlier)
+    and (every order: Int {
+      left.count_of(order) <= asking.count_of(order)
+        and places_of(order, @groups) + left.count_of(order)
+          == places_of(order, earlier.groups) + asking.count_of(order)
+    })
+    and every order in left {
+      @orders.get(order) is some(refused) and has_no_spare_trip(refused, @trucks, @groups)
+    }
+}
+
+// Finds the most urgent order that's `left` while a later one like it has got a place, and the
+// least urgent such one. Both are among those that were `asking`.
+fn find_passed_over(left: [Int], asking: [Int], orders: [Order]) -> (Int, Int)? {
+  proved require every order in left + asking { 0 <= order < orders.size }
+  claim if result is some((earlier, later)) {
+    left.has(earlier)
+      and asking.has(later)
+      and not left.has(later)
+      and can_stand_in(orders[earlier], orders[later])
+  }
+
+  claim if result is none {
+    every earlier in left {
+      every later in asking {
+        if earlier < later and can_stand_in(orders[earlier], orders[later]) { left.has(later) }
+      }
+    }
+  }
+
+  waits = Set.of(left)
+  placed = asking.filter(order => not waits.has(order))
+  for earlier in left {
+    found =
+      placed.last_where(later => earlier < later and is_stand_in(orders[earlier], orders[later]))
+    if found is some(later) { return (earlier, later) }
+  }
+
+  none
+}
+
+fn is_stand_in(order: Order, other: Order) -> Bool {
+  claim result == can_stand_in(order, other)
+
+  order.min_kg <= other.min_kg
+    and order.farm.name == other.farm.name
+    and order.farm.location.is_same(other.farm.location)
+    and order.feed == other.feed
+}
+
+// The same group with one order in the place of another, whose compartments it takes.
+fn Board.with_stand_in(self, group: Group, order: Int, other: Int) -> Group {
+  proved require group.is_valid(@trucks, @orders, @nearby_km) and group.members.count_of(other) == 1
+  proved require 0 <= order < @orders.size and can_stand_in(@orders[order], @orders[other])
+  claim result.is_valid(@trucks, @orders, @nearby_km) and result.truck == group.truck
+  claim every each: Int {
+    result.members.count_of(each) + Int(each == other)
+      == group.members.count_of(each) + Int(each == order)
+  }
+
+  var members = copy group.members
+  at = members.find(other) else panic("it's in the group")
+  members[at] = order
+  prove every each in 0..members.size { each == at or group.members[each] != other }
+  prove every a in 0..members.size {
+    every b in 0..members.size {
+      a == b
+        or members[a] == members[b]
+        or is_near(@orders[members[a]].farm, @orders[members[b]].farm, @nearby_km)
+    }
+  } by {
+    prove identical(@orders[members[a]].farm, @orders[group.members[a]].farm)
+    prove identical(@orders[members[b]].farm, @orders[group.members[b]].farm)
+  }
+
+  Group { ..group, members }
 }
 
 fn Board.offer(edit self, order: Int) -> Placement {

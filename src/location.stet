@@ -7,6 +7,13 @@ pub type Latitude = F64 where -90.0 <= it <= 90.0, "must be from -90 to 90"
 pub type Longitude = F64 where -180.0 <= it <= 180.0, "must be from -180 to 180"
 pub data Location is Json { latitude: Latitude, longitude: Longitude }
 
+// Unlike `==`, this tells 0 from -0, so a proof knows that every distance is the same too.
+pub fn Location.is_same(self, other: Location) -> Bool {
+  claim result == identical(self, other)
+
+  @latitude.bits() == other.latitude.bits() and @longitude.bits() == other.longitude.bits()
+}
+
 // The distance as the crow flies, by the haversine formula.
 pub fn Location.metres_to(self, other: Location) -> Int {
   north = ((other.latitude - @latitude).to_radians() / 2.0).sin()

@@ -4,8 +4,8 @@ part proofs/plan
 import ./cooperative { Amount, Cooperative, Truck }
 import ./fitting
 import ./group_rules {
-  Group, are_all_near, can_stand_in, has_no_spare_trip, is_near, is_outranked, passes_none_over, placed_before, places_of,
-  trips_able, trips_of,
+  Group, are_all_near, can_stand_in, has_no_spare_trip, is_near, is_outranked, passes_none_over,
+  placed_before, places_of, trips_able, trips_of,
 }
 import ./grouping
 import ./load { Load, is_topped_up }
@@ -149,7 +149,8 @@ spec fn Plan.serves_urgent_first(self, orders: [Order], trucks: [Truck]) -> Bool
   }
 }
 
-// If an order is loaded, so is each more urgent one for its farm and feed whose minimum is no larger.
+// If an order is loaded, so is each more urgent one for its farm and feed whose minimum is no
+// larger.
 spec fn Plan.keeps_turns(self, orders: [Order]) -> Bool {
   every at, order in orders {
     @waiting.map(left => left.order).count_of(order) > 0 or every earlier in 0..at {

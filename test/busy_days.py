@@ -3,7 +3,7 @@
 import random
 import resource
 
-from audit import Audit, audit_day, generate, plan
+from audit import Audit, generate, plan
 
 
 def cpu_seconds():
@@ -58,7 +58,8 @@ def largest_first(farm, feed, least, most):
 
 
 if __name__ == "__main__":
-    audit_day(102, order_count=1500, truck_count=80, most_compartments=10)
+    day = generate(random.Random(102), 1_500, truck_count=80, most_compartments=10)
+    assert audit_timed("1,500 orders", *day).delivered
     audit_tight_day(0, least_litres=2_000, most_litres=2_300)
     audit_tight_day(1, least_litres=1_000, most_litres=3_000)
     audit_timed("400 small orders", *small_orders_day(random.Random(1), 1_200, 1_500))

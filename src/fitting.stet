@@ -59,7 +59,8 @@ pub fn best_fit(truck: Truck, orders: [Order], known: [Int?]) -> List<Int?> {
   proved require is_fit(truck, orders, known)
   claim is_fit(truck, orders, result)
 
-  best = improve(truck, orders, known)
+  // Of equals, the first fit stays, so it mustn't depend on how the planner came by the known one.
+  best = improve(truck, orders, any_fit(truck, orders) else copy known)
   if best.cleanouts == 0 or truck.compartments.size > exact_fit.most_compartments {
     return best.owners
   }

@@ -469,8 +469,16 @@ fn Board.fit(self, truck: Int, members: [Int]) -> Group? {
   }
 
   // An order that's alone needs no search, and so no screening.
-  if members.size > 1 and not screening.may_fit(@trucks[truck], members, @orders) { return none }
-  owners = try fitting.any_fit(@trucks[truck], members.map(at => @orders[at]))
+  owners = try if members is [order] {
+    fitting.any_fit(@trucks[truck], @orders[order..order + 1])
+  } else {
+    match screening.screen(@trucks[truck], members, @orders) {
+      :ruled_out => none
+      :fits(found) => found
+      :unknown => fitting.any_fit(@trucks[truck], members.map(at => @orders[at]))
+    }
+  }
+
   Group { truck, members: copy members, owners }
 }
 

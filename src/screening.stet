@@ -1,9 +1,10 @@
-// Rules out loads that a truck can't carry. The planner asks about very many of those on a busy
-// day, and the search for a fit is slowest when there's none. `members` are positions in `orders`.
+// Says quickly whether a truck can carry a load. On a busy day the planner asks about very many
+// that it never makes, and the searches in fitting.stet are slowest when a fit is tight or there's
+// none. `members` are positions in `orders`.
 import ./cooperative { Truck }
 import ./exact_fit
 import ./orders { Order }
-import ./quantities { capacity_kg }
+import ./quantities { capacity_kg, is_fit, room_for }
 
 // The least that some orders need, or the most that a truck has.
 pub data Bulk { kg: Int, litres: Int, compartments: Int }
@@ -35,62 +36,110 @@ pub fn Bulk.is_within(self, limit: Bulk) -> Bool {
 
 fn least_litres(order: Order) -> Int { (order.min_kg * 1000).ceil_div(order.feed.kg_per_m3) }
 
-// Returns false only if there's no way to fit the orders. On a truck of up to 16 compartments, it
-// returns true only if there is one.
+// A fit gives each compartment to a position in `members`. It's only on a truck of more than 16
+// compartments that the answer may be unknown.
+pub type Verdict = ruled_out | fits(List<Int?>) | unknown
+
 pub fn may_fit(truck: Truck, members: [Int], orders: [Order]) -> Bool {
+  proved require every at in members { 0 <= at < orders.size }
+
+  screen(truck, members, orders) is not :ruled_out
+}
+
+pub fn screen(truck: Truck, members: [Int], orders: [Order]) -> Verdict {
+  proved require every at in members { 0 <= at < orders.size }
+  claim if result is :fits(owners) { is_fit(truck, members.map(at => orders[at]), owners) }
+
   needed = needed_by(members, orders)
   offered = offered_by(truck)
-  if not needed.is_within(offered) { return false }
+  if not needed.is_within(offered) { return :ruled_out }
   count = truck.compartments.size
-  if count > exact_fit.most_compartments { return true }
+  if count > exact_fit.most_compartments { return :unknown }
 
+  by_size = List.filled_by(count, at => at).sorted_by(at => truck.compartments[at].litres)
   var search = Search {
-    truck,
-    orders,
-    by_size: List.filled_by(count, at => at).sorted_by(at => truck.compartments[at].litres),
-    turns: members.sorted_by(at => least_litres(orders[at])),
+    litres: by_size.map(at => Int(truck.compartments[at].litres)),
+    turns: List
+      .filled_by(members.size, owner => Turn.of(owner, orders[members[owner]], truck, by_size))
+      .sorted_by(turn => turn.litres),
     tried: Set(),
+    given: [],
   }
 
-  search.serves_from(0, Free { bits: (1 << count) - 1, litres: offered.litres - needed.litres })
+  all = Free { bits: u32((1 << count) - 1), litres: offered.litres - needed.litres }
+  if not search.serves_from(0, all) { return :ruled_out }
+  var owners = List<Int?>.filled(count, none)
+  for (at, owner) in search.given { owners[by_size[at]] = owner }
+  if not has_every_minimum(truck, members, orders, owners) { panic("the search finds only fits") }
+  :fits(owners)
 }
 
-// Serves the orders in `turns`, from the smallest, since it has the fewest choices. `by_size` has
-// the compartments' positions, also from the smallest. `tried` has each turn and `Free.bits` so
-// far.
-type Search {
-  truck: read Truck,
-  orders: [Order],
-  by_size: List<Int>,
-  turns: List<Int>,
-  tried: Set<(Int, Int)>,
+fn has_every_minimum(truck: Truck, members: [Int], orders: [Order], owners: [Int?]) -> Bool {
+  proved require every at in members { 0 <= at < orders.size }
+  proved require owners.size == truck.compartments.size
+  claim if result {
+    every owner, at in members {
+      orders[at].min_kg <= room_for(owner, orders[at].feed, truck, owners)
+    }
+  }
+
+  for owner, member in members {
+    var room_kg = 0
+    for at, compartment in truck.compartments {
+      invariant room_kg == room_for(owner, orders[member].feed, truck, owners[..at])
+
+      if owners[at] == owner { room_kg += capacity_kg(compartment, orders[member].feed) }
+    }
+
+    if room_kg < orders[member].min_kg { return false }
+  }
+
+  true
 }
 
-// The compartments that no order has, with a bit for each entry in `by_size`. `litres` is their
-// volume, less what the orders whose turn hasn't come will need.
-data Free { bits: Int, litres: Int }
+// An order at a position in `members`, with its minimum and the room that each compartment has for
+// it.
+data Turn { owner: Int, min_kg: Int, litres: Int, room_kg: [Int; exact_fit.most_compartments] }
+
+fn Turn.of(owner: Int, order: Order, truck: Truck, by_size: [Int]) -> Turn {
+  var room_kg = [0; exact_fit.most_compartments]
+  for at, position in by_size {
+    room_kg[at] = capacity_kg(truck.compartments[position], order.feed)
+  }
+
+  Turn { owner, min_kg: order.min_kg, litres: least_litres(order), room_kg }
+}
+
+// Serves the orders in `turns`, from the smallest, since it has the fewest choices. It numbers the
+// compartments from the smallest too. `tried` has each turn and `Free.bits` so far. Once a fit is
+// found, `given` has each compartment that's in use, with its owner.
+type Search { litres: List<Int>, turns: List<Turn>, tried: Set<Int>, given: List<(Int, Int)> }
+
+// The compartments that no order has, with a bit for each. `litres` is their volume, less what the
+// orders whose turn hasn't come will need.
+data Free { bits: u32, litres: Int }
 
 // Whether the free compartments can carry the order at `turn`, and all those after it.
 fn Search.serves_from(edit self, turn: Int, free: Free) -> Bool {
   if turn == @turns.size { return true }
-  if not @tried.add((turn, free.bits)) { return false }
   if not @has_enough(turn, free.bits) { return false }
-  order = @orders[@turns[turn]]
-  released = Free { ..free, litres: free.litres + least_litres(order) }
-  @completes(turn, order.min_kg, @by_size.size, released)
+  if not @tried.add((turn << exact_fit.most_compartments) + free.bits) { return false }
+  released = Free { ..free, litres: free.litres + @turns[turn].litres }
+  @completes(turn, @turns[turn].min_kg, free.bits, released)
 }
 
 // Whether there are enough free compartments, if each order from `turn` on could have the largest.
 // Where they're nearly alike, it's mostly their number that runs out, and not their volume.
-fn Search.has_enough(self, turn: Int, bits: Int) -> Bool {
-  var left = Int(u32(bits).count_ones())
+fn Search.has_enough(self, turn: Int, bits: u32) -> Bool {
+  var left = Int(bits.count_ones())
   for order in @turns[turn..] {
-    var lacking_kg: Int = @orders[order].min_kg
-    for at in reverse 0..@by_size.size {
-      if (bits & (1 << at)) == 0 { continue }
-      lacking_kg -= capacity_kg(@truck.compartments[@by_size[at]], @orders[order].feed)
+    var lacking_kg = order.min_kg, others = bits
+    while lacking_kg > 0 {
+      if others == 0 { return false }
+      largest = 31 - others.leading_zeros()
+      others -= 1 << largest
+      lacking_kg -= order.room_kg[largest]
       left -= 1
-      if lacking_kg <= 0 { break }
     }
   }
 
@@ -98,21 +147,28 @@ fn Search.has_enough(self, turn: Int, bits: Int) -> Bool {
 }
 
 // Like `serves_from`, for an order that still lacks some room. It takes its compartments from the
-// largest down, so only those before `below` are left to it.
-fn Search.completes(edit self, turn: Int, lacking_kg: Int, below: Int, free: Free) -> Bool {
-  var reach_kg = 0
-  for at in 0..below {
-    if (free.bits & (1 << at)) == 0 { continue }
-    compartment = @truck.compartments[@by_size[at]]
-    rest = Free { bits: free.bits - (1 << at), litres: free.litres - compartment.litres }
+// largest down, so only the free ones in `choices` are left to it.
+fn Search.completes(edit self, turn: Int, lacking_kg: Int, choices: u32, free: Free) -> Bool {
+  var reach_kg = 0, left = choices
+  while left != 0 {
+    at = left.trailing_zeros()
+    smaller = choices - left
+    left -= 1 << at
+    rest = Free { bits: free.bits - (1 << at), litres: free.litres - @litres[at] }
     if rest.litres < 0 { return false }
+    room_kg = @turns[turn].room_kg[at]
+    reach_kg += room_kg
+    is_enough = room_kg >= lacking_kg
+    is_found = if is_enough {
+      @serves_from(turn + 1, rest)
+    } else {
+      reach_kg >= lacking_kg and @completes(turn, lacking_kg - room_kg, smaller, rest)
+    }
+
+    if is_found { @given.push((at, @turns[turn].owner)) }
 
     // If this one is enough, taking a larger one would only leave less for the other orders.
-    room_kg = capacity_kg(compartment, @orders[@turns[turn]].feed)
-    if room_kg >= lacking_kg { return @serves_from(turn + 1, rest) }
-
-    reach_kg += room_kg
-    if reach_kg >= lacking_kg and @completes(turn, lacking_kg - room_kg, at, rest) { return true }
+    if is_found or is_enough { return is_found }
   }
 
   false

@@ -3,10 +3,12 @@
 import ./cooperative { Farm, Truck }
 import ./orders { Order }
 import ./quantities { can_carry, is_fit }
+import ./screening { Bulk }
 
 // The orders for one trip. `truck` and `members` are positions in the day's trucks and orders, and
-// `owners` is a way to fit them, which gives each compartment to a position in `members`.
-pub data Group { truck: Int, members: List<Int>, owners: List<Int?> }
+// `owners` is a way to fit them, which gives each compartment to a position in `members`. `needs`
+// is what they add up to, kept because the planner looks at it so often.
+pub data Group { truck: Int, members: List<Int>, owners: List<Int?>, needs: Bulk }
 
 pub fn Group.orders(self, all: [Order]) -> List<Order> { @members.map(at => all[at]) }
 

@@ -254,7 +254,7 @@ fn Board.with_stand_in(self, group: Group, order: Int, other: Int) -> Group {
     prove identical(@orders[members[b]].farm, @orders[group.members[b]].farm)
   }
 
-  Group { ..group, members }
+  Group { ..group, members, needs: screening.needed_by(members, @orders) }
 }
 
 fn Board.offer(edit self, order: Int) -> Placement {
@@ -302,24 +302,50 @@ fn Board.offer_again(edit self, waiting: [Int]) -> List<Int> {
   left
 }
 
-// Adds an order to the nearest group that can take it, on another truck if need be, or else starts
-// a new group.
+// Where an order can go. `group` has it, and replaces the one `at` that position, or else is new.
+data Place { at: Int?, group: Group }
+
+spec fn Board.has_place(self, place: Place, order: Int) -> Bool {
+  place.group.is_valid(@trucks, @orders, @nearby_km) and match place.at {
+    some(at) => @groups.get(at) is some(smaller)
+      and place.group.members == smaller.members + [order]
+      and (place.group.truck == smaller.truck or @is_spare(place.group.truck))
+    none => place.group.members == [order] and @is_spare(place.group.truck)
+  }
+}
+
+// Finds the nearest group that can take an order, on another truck if need be, or else a new group.
+fn Board.find_place(self, order: Int) -> Place? {
+  proved require 0 <= order < @orders.size
+  claim if result is some(found) {
+    @has_place(found, order)
+  } else {
+    has_no_spare_trip(@orders[order], @trucks, @groups)
+  }
+
+  spare = @spare_trucks()
+  for at in @groups_near(order, spare.map(each => @limits[each.truck])) {
+    members = @groups[at].members + [order]
+    if (@fit(@groups[at].truck, members) else @fit_spare_trip(members, spare)) is some(larger) {
+      return Place { at, group: larger }
+    }
+  }
+
+  Place { at: none, group: try @fit_spare_trip([order], spare) }
+}
+
 fn Board.place(edit self, order: Int) -> Placement {
   proved require 0 <= order < @orders.size
   claim @answers(old self, order, result)
 
-  for at in @groups_near(order, @spare_trucks().map(spare => @limits[spare.truck])) {
-    members = @groups[at].members + [order]
-    truck = @groups[at].truck
-    if (@fit(truck, members) else @fit_spare_trip(members)) is some(larger) {
-      @groups[at] = larger
-      return if @groups[at].truck == truck { :joined } else { :added_by_moving }
-    }
+  found = @find_place(order) else return :refused
+  at = found.at else {
+    @groups.push(found.group)
+    return :started
   }
 
-  alone = @fit_spare_trip([order]) else return :refused
-  @groups.push(alone)
-  :started
+  smaller = replace(edit @groups[at], found.group)
+  if @groups[at].truck == smaller.truck { :joined } else { :added_by_moving }
 }
 
 // Gives an order the trip of a group whose orders can all be placed again. Without this, small
@@ -330,25 +356,33 @@ fn Board.make_room(edit self, order: Int) -> Bool {
 
   for at in 0..@groups.size {
     alone = @fit(@groups[at].truck, [order]) else continue
-    before = copy @groups
     displaced = replace(edit @groups[at], alone)
     if @place_all(displaced.members) { return true }
-    @groups = before
+    @groups[at] = displaced
   }
 
   false
 }
 
+// Changes nothing if it returns false. Most tries fail, so it undoes its own changes, which is much
+// quicker than keeping a copy of the groups.
 fn Board.place_all(edit self, members: [Int]) -> Bool {
   proved require every order in members { 0 <= order < @orders.size }
-  claim @is_same_day(old self)
-  claim if result { @adds(old self, members) }
+  claim if result { @adds(old self, members) } else { identical(self, old self) }
 
-  for order in members {
-    if @place(order) is :refused { return false }
+  order = members.first() else return true
+  found = @find_place(order) else return false
+  if found.at is some(at) {
+    smaller = replace(edit @groups[at], found.group)
+    if @place_all(members[1..]) { return true }
+    @groups[at] = smaller
+  } else {
+    @groups.push(found.group)
+    if @place_all(members[1..]) { return true }
+    _ = @groups.pop()
   }
 
-  true
+  false
 }
 
 // The groups at `joined` and `partner` exchange trucks, and become `larger` and `moved`.
@@ -373,7 +407,6 @@ fn Board.find_swap(self, order: Int) -> Swap? {
   proved require 0 <= order < @orders.size
   claim if result is some(found) { @allows(found, order) }
 
-  needs = @groups.map(each => screening.needed_by(each.members, @orders))
   positions = List.filled_by(@groups.size, at => at)
   partners = positions.sorted_by(at => (@groups[at].truck, -@groups[at].most_urgent()))
   for joined in @groups_near(order, @limits) {
@@ -386,7 +419,7 @@ fn Board.find_swap(self, order: Int) -> Swap? {
       // Few swaps work, so both halves pass the quicker tests before either is fitted.
       may_swap = other.truck != truck
         and needed.is_within(@limits[other.truck])
-        and needs[partner].is_within(@limits[truck])
+        and other.needs.is_within(@limits[truck])
         and screening.may_fit(@trucks[truck], other.members, @orders)
         and screening.may_fit(@trucks[other.truck], members, @orders)
       if not may_swap { continue }
@@ -417,7 +450,7 @@ fn Board.groups_near(self, order: Int, other_limits: [Bulk]) -> List<Int> {
         and are_all_near(@groups[found.1].members + [order], @orders, @nearby_km)
     }
 
-    needed = screening.needed_by(each.members, @orders).plus(added)
+    needed = each.needs.plus(added)
     has_room =
       needed.is_within(@limits[each.truck]) or other_limits.any(limit => needed.is_within(limit))
     if not has_room { continue }
@@ -436,14 +469,17 @@ spec fn Board.is_spare(self, truck: Int) -> Bool {
   0 <= truck < @trucks.size and trips_of(truck, @groups) < @trucks[truck].trips
 }
 
-// The trucks that can make another trip.
-fn Board.spare_trucks(self) -> List<SpareTruck> {
-  claim every each in result { @is_spare(each.truck) }
-  claim every at in 0..@trucks.size {
+spec fn Board.are_spare_trucks(self, listed: [SpareTruck]) -> Bool {
+  (every each in listed { @is_spare(each.truck) }) and every at in 0..@trucks.size {
     if @is_spare(at) {
-      any each in result { each.truck == at }
+      any each in listed { each.truck == at }
     }
   }
+}
+
+// The trucks that can make another trip.
+fn Board.spare_trucks(self) -> List<SpareTruck> {
+  claim @are_spare_trucks(result)
 
   var all = List.filled_by(@trucks.size, truck => SpareTruck { truck, trips_planned: 0 })
   for done, each in @groups {
@@ -479,12 +515,13 @@ fn Board.fit(self, truck: Int, members: [Int]) -> Group? {
     }
   }
 
-  Group { truck, members: copy members, owners }
+  Group { truck, members: copy members, owners, needs: screening.needed_by(members, @orders) }
 }
 
 // Of the trucks with a trip to spare, prefers the one that's least likely to need cleaning, then
 // the one with the fewest trips so far, and then the smallest.
-fn Board.fit_spare_trip(self, members: [Int]) -> Group? {
+fn Board.fit_spare_trip(self, members: [Int], spare_trucks: [SpareTruck]) -> Group? {
+  proved require @are_spare_trucks(spare_trucks)
   proved require members.size > 0 and every order in members { 0 <= order < @orders.size }
   claim if result is some(fitted) {
     @is_spare(fitted.truck) and fitted.members == members and fitted.is_carried(@trucks, @orders)
@@ -494,7 +531,7 @@ fn Board.fit_spare_trip(self, members: [Int]) -> Group? {
     has_no_spare_trip(@orders[members[0]], @trucks, @groups)
   }
 
-  ranked = @spare_trucks().map(spare => {
+  ranked = spare_trucks.map(spare => {
     (@clashes(spare.truck, members), spare.trips_planned, @trucks[spare.truck].max_kg, spare.truck)
   })
 

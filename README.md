@@ -135,9 +135,9 @@ src/tomorrow.stet and src/main.stet):
 
 **Where the proofs stop.** They start from the files as they were read, and end at the plan, before
 it's printed, and at the JSON that's saved. They cover the runs that finish. The searches are proved
-to give a route and compartments from which a load can be built, except that the exact search for
-the most feed has its answer checked on every call. The program isn't proved never to crash or
-always to end: indexes and overflow are still checked as it runs.
+to give a route and compartments from which a load can be built, except that the screening of
+loads and the exact search for the most feed have their answers checked on every call. The program
+isn't proved never to crash or always to end: indexes and overflow are still checked as it runs.
 
 Each proof is about one run, and only `--tickets` ties the evening's to the morning's. It can't see
 an edit that changes nothing in the printout, such as one to the traces of a truck with no load.
@@ -163,7 +163,8 @@ an edit that changes nothing in the printout, such as one to the traces of a tru
   is or after it swaps trucks with one other. On small trucks, finished plans are checked by trying
   every way. Large ones are checked with loads that are known to fit.
 - Which load, truck and swap an order prefers, and that a truck makes its most urgent load first.
-- That a day of 400 orders, with half of them waiting, takes seconds (test/busy_days.py).
+- That a busy day takes under 15 s, with 400 small orders on trucks of 16 compartments, or 1,500
+  orders on smaller trucks, however they're listed (test/busy_days.py and test/drawn_days.py).
 - That adding an order at the bottom of the list never makes an earlier one wait.
 - How a shortage of weight is shared, that an order's compartments are filled to the same level
   before rounding, and that a trip visits each farm once.

@@ -135,7 +135,7 @@ fn Board.take_turn(edit self, order: Int, waiting: [Int]) -> List<Int> {
   }
 
   asking = waiting + [order]
-  var left = match @offer(order) {
+  var left = match @offer(order, stuck: []) {
     :refused => return asking
     :joined => copy waiting
 
@@ -257,13 +257,14 @@ fn Board.with_stand_in(self, group: Group, order: Int, other: Int) -> Group {
   Group { ..group, members, needs: screening.needed_by(members, @orders) }
 }
 
-fn Board.offer(edit self, order: Int) -> Placement {
+// `stuck` is what `stuck_orders` returns for this board, or empty. It only saves time.
+fn Board.offer(edit self, order: Int, stuck: [List<Int>]) -> Placement {
   proved require 0 <= order < @orders.size
   claim @answers(old self, order, result)
 
   placement = @place(order)
   if placement is not :refused { return placement }
-  if @make_room(order) { return :added_by_moving }
+  if @make_room(order, stuck) { return :added_by_moving }
   found = @find_swap(order) else return :refused
   @groups[found.joined] = found.larger
   @groups[found.partner] = found.moved
@@ -284,18 +285,20 @@ fn Board.offer_again(edit self, waiting: [Int]) -> List<Int> {
       == places_of(order, old @groups) + waiting.count_of(order)
   }
 
-  var left = copy waiting, at = 0
+  if waiting.is_empty() { return [] }
+  var left = copy waiting, at = 0, stuck = @stuck_orders()
   while at < left.size {
     invariant every order in left { waiting.has(order) }
 
     // Those before `at` were refused since the last change, so their answers still stand.
     invariant every done in 0..at { has_no_spare_trip(@orders[left[done]], @trucks, @groups) }
 
-    if @offer(left[at]) is :refused {
+    if @offer(left[at], stuck) is :refused {
       at += 1
     } else {
       _ = left.remove(at)
       at = 0
+      stuck = @stuck_orders()
     }
   }
 
@@ -348,13 +351,47 @@ fn Board.place(edit self, order: Int) -> Placement {
   if @groups[at].truck == smaller.truck { :joined } else { :added_by_moving }
 }
 
+// For each group, its first orders, up to one that could go somewhere else.
+fn Board.stuck_orders(self) -> List<List<Int>> {
+  spare = @spare_trucks()
+  @groups.map(each => {
+    count = each.members.find_where(order => @can_leave(order, spare)) else each.members.size
+    copy each.members[..count]
+  })
+}
+
+// Whether a spare trip or another group could take an order that has a place.
+fn Board.can_leave(self, order: Int, spare: [SpareTruck]) -> Bool {
+  proved require 0 <= order < @orders.size and @are_spare_trucks(spare)
+
+  spare.any(each => @fit(each.truck, [order]) is not none) or @groups_near(order, []).any(at => {
+    other = @groups[at]
+    not other.members.has(order) and @fit(other.truck, other.members + [order]) is not none
+  })
+}
+
+// Whether these orders of a group might stay on its truck if another order joined them.
+fn Board.may_share(self, truck: Int, members: [Int], order: Int) -> Bool {
+  require every each in members + [order] { 0 <= each < @orders.size }
+
+  needed = screening.needed_by(members, @orders).plus(screening.needed_by([order], @orders))
+  needed.is_within(@limits[truck])
+    and members.all(other => are_nearby(@orders[other].farm, @orders[order].farm, @nearby_km))
+    and screening.may_fit(@trucks[truck], members + [order], @orders)
+}
+
 // Gives an order the trip of a group whose orders can all be placed again. Without this, small
 // orders could hold the only truck that a large one fits. Changes nothing if it returns false.
-fn Board.make_room(edit self, order: Int) -> Bool {
+fn Board.make_room(edit self, order: Int, stuck: [List<Int>]) -> Bool {
   proved require 0 <= order < @orders.size
   claim if result { @adds(old self, [order]) } else { identical(self, old self) }
 
   for at in 0..@groups.size {
+    // Stuck orders can only follow this one, and no spare trip can carry it.
+    if stuck.get(at) is some(staying) and not @may_share(@groups[at].truck, staying, order) {
+      continue
+    }
+
     alone = @fit(@groups[at].truck, [order]) else continue
     displaced = replace(edit @groups[at], alone)
     if @place_all(displaced.members) { return true }

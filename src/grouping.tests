@@ -231,3 +231,24 @@ test "an order is never passed over for a later one like it, and nor does one lo
     expect waiting_needlessly(trucks, orders) == []
   }
 }
+
+test "knowing which orders are stuck never changes where an order goes" {
+  var rng = random.new(u64(each(0..300)))
+  trucks = List.filled_by(2 + rng.below(5), _ => {
+    sizes = List<Int>.filled_by(1 + rng.below(5), _ => 2000 + rng.below(10_000))
+    Truck { ..truck_of(3000 + rng.below(15_000), sizes), trips: u32(rng.below(3)) }
+  })
+
+  orders = List.filled_by(30, _ => {
+    kg = 500 + rng.below([2000, 6000, 15_000][rng.below(3)])
+    order_of(Kind.all[rng.below(4)], kg, kg, rng.below(25))
+  })
+
+  limits = trucks.map(truck => screening.offered_by(truck))
+  var board = Board { trucks, limits, orders, nearby_km: 10, groups: [] }
+  for order in 0..orders.size {
+    var quick = copy board
+    expect quick.offer(order, board.stuck_orders()) == board.offer(order, stuck: [])
+    expect quick.groups == board.groups
+  }
+}

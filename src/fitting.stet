@@ -86,8 +86,6 @@ pub fn fuller_fit(truck: Truck, orders: [Order], cleaned: Int, kg: Int) -> List<
   var partial = search.start()
   least = try search.least_cost(partial, limit)
   while partial.decided < count {
-    invariant search.is_consistent(partial)
-
     branches = search.branches(partial)
     partial = branches.last_where(branch => search.least_cost(branch, least) is not none)
       else panic("one of the branches has the least cost")

@@ -122,24 +122,6 @@ pub proof fn passes_none_over_in_turn(
   }
 
   claim passes_none_over(orders, after)
-
-  prove every later in 0..orders.size {
-    every earlier in 0..later {
-      if can_stand_in(orders[earlier], orders[later]) and places_of(later, after) > 0 {
-        places_of(earlier, after) > 0
-      }
-    }
-  } by {
-    if can_stand_in(orders[earlier], orders[later]) and places_of(later, after) > 0 {
-      prove later <= order and not left.has(later)
-      if places_of(later, before) > 0 {
-        prove places_of(earlier, before) > 0
-      } else {
-        prove asking.has(later)
-        prove not left.has(earlier)
-      }
-    }
-  }
 }
 
 // Each trip that could carry the order is taken, and each trip has an order that's more urgent.

@@ -35,16 +35,16 @@ None.
     printout, less the trips that weren't made.
 17. On a truck of up to 16 compartments, no way to fit a load with as few cleanouts carries more
     feed, before rounding.
-18. Before `--made`, no order waits while a less urgent one for the same farm and feed, with the same
-    or a larger minimum, is loaded.
+18. Before `--made`, no order waits while a less urgent one for the same farm and feed, with the
+    same or a larger minimum, is loaded.
 
 ## Other rules
 - Orders are placed as they're listed. When loads are moved about for one, the orders that wait are
   offered the room that's freed before any later order is. They're also offered room when one of
   them could join a new load by a swap.
-- If a place that's found in that way would break rule 18, the most urgent such waiting order gets it
-  instead, from the least urgent such order. The orders that wait are then offered room again. That's
-  all settled before the next order's turn, and only then does an order have a place (rule 8).
+- If a new place would break rule 18, the most urgent such waiting order gets it instead of the
+  least urgent such order. The orders that wait are then offered room again. That's all settled
+  before the next order's turn, and only then does an order have a place (rule 8).
 - An order that gets no place in any other way tries a swap before it waits, and again whenever it's
   offered room. Two loads on different trucks exchange trips, each keeping all of its orders, and
   the order joins one of them. The other may be for farms at any distance. A swap may cost
@@ -78,9 +78,9 @@ None.
 - Spaces around a waiting order's number, farm or feed are ignored, as they are in the CSV. So are
   those around a number in `delivered`. Otherwise numbers have to match exactly: 7 isn't 007.
 - Any space separator may stand between the JSON's names, values and brackets, as a space may.
-- Spaces aren't ignored in the names that `feeds`, `farms` and `trucks` give, or on the command line.
-  If a farm's or a feed's own name begins or ends with a no-break space, an order that spells it
-  just so is for that farm or feed.
+- Spaces aren't ignored in the names that `feeds`, `farms` and `trucks` give, or on the command
+  line. If a farm's or a feed's own name begins or ends with a no-break space, an order that spells
+  it just so is for that farm or feed.
 - All of `waiting` is checked, even an order that's cancelled or that the CSV gives a new range.
 - A mistake in the cooperative's file is reported first, then one in `--cancel`, in the CSV, in
   `--tickets`, in `--made`, and last a file that can't be saved.

@@ -130,7 +130,7 @@ src/tomorrow.stet and src/main.stet):
   otherwise in `waiting`, with its farm, feed and range.
 - The only way that the program writes a file is one that refuses a name that's taken. With
   `--save`, no tickets are printed until that has succeeded.
-- With `--tickets`, nothing is saved or printed unless a file was read that's just what the plan
+- With `--tickets`, nothing is saved or printed unless the file that's read is just what the plan
   prints, and the trips that were made are taken from that same plan.
 
 **Where the proofs stop.** They start from the files as they were read, and end at the plan, before
@@ -164,7 +164,7 @@ an edit that changes nothing in the printout, such as one to the traces of a tru
   every way. Large ones are checked with loads that are known to fit.
 - Which load, truck and swap an order prefers, and that a truck makes its most urgent load first.
 - That a busy day takes under 15 s, with 400 small orders on trucks of 16 compartments, or 1,500
-  orders on smaller trucks, however they're listed (test/busy_days.py and test/drawn_days.py).
+  orders on smaller trucks, listed in four ways (test/busy_days.py and test/drawn_days.py).
 - That adding an order at the bottom of the list never makes an earlier one wait.
 - How a shortage of weight is shared, that an order's compartments are filled to the same level
   before rounding, and that a trip visits each farm once.

@@ -4,7 +4,7 @@
 None.
 
 ## Rules that must always hold
-1. A compartment holds one feed for one farm, and no more than its volume.
+1. A compartment holds one order, so one feed for one farm, and no more than its volume.
 2. A truck never carries more than its weight limit.
 3. A farm never gets less or more than the range that it agreed to, even after rounding.
 4. A feed never follows one that it's forbidden to follow, in a compartment or in the pipe, without
@@ -12,82 +12,79 @@ None.
    cleanout on a trip that was made counts. Another feed in between is not a cleanout: if C may not
    follow A, then A, B, C needs one.
 5. No order is lost, split or delivered twice: it's on one printed ticket, or it's cancelled, or
-   it's listed as waiting, both in the printout and in the saved file.
+   it's listed as waiting, both in the printout and in the saved file. With `--tickets`, the saved
+   traces, deliveries and waiting orders are those of the morning's printout, less the trips that
+   weren't made.
 6. Only farms that are near each other share a load.
 7. A truck makes no more trips than it has, and no order waits while a spare trip could carry it.
-8. An order that has a place may be moved to another load or truck, but is never left waiting, even
-   for a more urgent order. So adding an order at the bottom of the list never makes an earlier one
-   wait.
-9. No cleanout on a ticket can be skipped. A delivery is as much as fits before it's rounded, with
-   no cleanout just to carry more than the minimum.
-10. No order waits while it could join a load, as that load is or after it swaps trucks with one
-    other, on trucks of up to 16 compartments. The cooperative has no larger truck.
-11. Empty rows never change a plan, and no row with anything in it is skipped.
-12. No existing file is ever changed. Tomorrow's file is saved whole or not at all, a run that's
-    refused saves nothing, and saving never changes the tickets.
-13. `--made` never changes the plan. Rules 7, 8 and 10 are about that plan, and not about the trips
-    that were made.
-14. Rounding changes only weights and percentages. The trips, each order's compartments, the
+8. No order waits while it could join a load, as that load is or after it swaps trucks with one
+   other, on trucks of up to 16 compartments. The cooperative has no larger truck.
+9. An order that has a place when the next order's turn comes may be moved to another load or truck,
+   but is never left waiting, even for a more urgent order. So adding an order at the bottom of the
+   list never makes an earlier one wait.
+10. No order waits while a less urgent one for the same farm and feed, with the same or a larger
+    minimum, is loaded.
+11. `--made` never changes the plan. Rules 7 to 10 are about that plan, and not about the trips that
+    were made.
+12. No cleanout on a ticket can be skipped, and none is there just to carry more than a minimum.
+    Before it's rounded, a delivery is as much as fits. On a truck of up to 16 compartments, no way
+    to fit a load has fewer cleanouts, and none with as few carries more feed.
+13. Rounding changes only weights and percentages. The trips, each order's compartments, the
     unloading order, the cleanouts, the traces and the waiting orders are as they'd be without it.
-15. A ticket adds up: a delivery is the sum of its compartments, and a load the sum of its
+14. A ticket adds up: a delivery is the sum of its compartments, and a load the sum of its
     deliveries.
-16. With `--tickets`, the saved traces, deliveries and waiting orders are those of the morning's
-    printout, less the trips that weren't made.
-17. On a truck of up to 16 compartments, no way to fit a load with as few cleanouts carries more
-    feed, before rounding.
-18. Before `--made`, no order waits while a less urgent one for the same farm and feed, with the
-    same or a larger minimum, is loaded.
+15. Empty rows never change a plan, and no row with anything in it is skipped. An empty row is one
+    below the header whose cells, however many, hold nothing but spaces. It still counts in line
+    numbers. A tab isn't a space, and where commas separate the cells, `;;;;` isn't empty.
+16. No existing file is ever changed. Tomorrow's file is saved whole or not at all, a run that's
+    refused saves nothing, and saving never changes the tickets.
 
 ## Other rules
-- Orders are placed as they're listed. When loads are moved about for one, the orders that wait are
-  offered the room that's freed before any later order is. They're also offered room when one of
-  them could join a new load by a swap.
-- If a new place would break rule 18, the most urgent such waiting order gets it instead of the
-  least urgent such order. The orders that wait are then offered room again. That's all settled
-  before the next order's turn, and only then does an order have a place (rule 8).
-- An order that gets no place in any other way tries a swap before it waits, and again whenever it's
-  offered room. Two loads on different trucks exchange trips, each keeping all of its orders, and
-  the order joins one of them. The other may be for farms at any distance. A swap may cost
-  cleanouts, or bring a delivery down toward its minimum.
-- If several swaps would do, the order joins the closest load. That load swaps with the first truck
-  in the cooperative's file that will do, and with the least urgent of its loads that will do. A
-  load is as urgent as its most urgent order.
-- Three loads never swap, and two loads never trade single orders.
-- On a truck of up to 16 compartments, a load takes an order whenever there's a way to fit it.
-- An order that no truck can carry waits, and the dispatcher is told to split it.
-- A waiting order that fits only a truck with no trips today has "no room", and isn't "too large".
-- An order joins the closest load that can take it before it gets a trip of its own, even if that
-  costs a cleanout.
+
+### Which load an order goes on
+- Orders are placed as they're listed. An order joins the closest load that can take it before it
+  gets a trip of its own, even if that costs a cleanout.
 - A new load prefers the truck with the fewest traces that its feeds may not follow, then the one
-  with the fewest trips so far, and then the smallest. A truck makes its most urgent load first.
+  with the fewest trips so far, and then the smallest.
+- A load is as urgent as its most urgent order, and a truck makes its most urgent load first.
+- An order that gets no place in any other way tries a swap, in its own turn and whenever it's
+  offered room. Two loads on different trucks exchange trips, each keeping all of its orders, and
+  the order joins the closest load that a swap makes room on. That load's partner may be for farms
+  at any distance. It's on the first truck in the cooperative's file that will do, and is the least
+  urgent load there that will. A swap may cost cleanouts, or bring a delivery down toward its
+  minimum. Three loads never swap, and two loads never trade single orders.
+- When loads are moved about for an order, those that wait are offered the room that's freed before
+  any later order is. They're also offered room when one of them could join a new load by a swap.
+- If a new place would break rule 10, the most urgent such waiting order gets it instead of the
+  least urgent such order, and those that wait are offered room again. That's all settled before
+  the next order's turn.
+- An order that fits only a truck with no trips today has "no room", and isn't "too large".
+
+### How a load is arranged
 - Compartments are chosen for the fewest cleanouts, then the most feed, then the fewest
-  compartments. On a truck of up to 16 compartments, no way to fit the load has fewer cleanouts.
-- Two orders never share a compartment, even if they're for the same farm and feed.
+  compartments. A compartment's capacity is rounded down to a whole kilogram.
 - When weight is short, each order gets its minimum, and the rest is shared in proportion to how
-  much more each could take. An order's compartments are filled to the same level, before
-  rounding.
+  much more each could take. An order's compartments are filled to the same level, before rounding.
 - The unloading order has the fewest pipe cleanouts, then the fewest on the road, then the shortest
   round trip. A trip visits each farm once, and compartments can be emptied in any order. On a load
   of up to 16 orders, no such unloading order has fewer cleanouts.
-- The pipe may be cleaned on the road, though the mill is better.
-- A rule goes one way: if dairy may not follow broiler, broiler may still follow dairy.
-- Names of feeds and farms have to match exactly. An unknown or repeated name stops the run.
-- Below the orders' header, a row whose cells are all empty or only spaces is skipped, however many
-  cells it has. It still counts in line numbers. A tab isn't a space, and in a file that's separated
-  by commas, `;;;;` is a cell with something in it.
-- Spaces around a waiting order's number, farm or feed are ignored, as they are in the CSV. So are
-  those around a number in `delivered`. Otherwise numbers have to match exactly: 7 isn't 007.
-- Any space separator may stand between the JSON's names, values and brackets, as a space may.
-- Spaces aren't ignored in the names that `feeds`, `farms` and `trucks` give, or on the command
-  line. If a farm's or a feed's own name begins or ends with a no-break space, an order that spells
-  it just so is for that farm or feed.
+- A delivery that isn't rounded, because of its minimum, isn't marked on the ticket.
+
+### Reading and saving
+- `never_after` goes one way: if dairy may not follow broiler, broiler may still follow dairy.
+- Names and order numbers have to match exactly, so 7 isn't 007. An unknown or repeated name stops
+  the run.
+- Spaces are ignored around a cell of the CSV, around a waiting order's number, farm or feed, around
+  a number in `delivered`, and between the JSON's names, values and brackets. They aren't ignored in
+  the names that `feeds`, `farms` and `trucks` give, or on the command line. If a farm's or a feed's
+  own name begins or ends with a no-break space, an order that spells it just so is for that farm or
+  feed.
+- Weights, volumes and densities are whole numbers from 1 to a billion, and a truck has at most
+  1,000 compartments.
 - All of `waiting` is checked, even an order that's cancelled or that the CSV gives a new range.
 - A mistake in the cooperative's file is reported first, then one in `--cancel`, in the CSV, in
   `--tickets`, in `--made`, and last a file that can't be saved.
+- The saved file gives each truck's `trips`, even if today's left it out, and `--made` doesn't lower
+  it. It has `round_kg` only if today's does, where `null` is a mistake and isn't "left out".
 - If the disk reports an error only once the whole file has its name, the run exits 2 with no
   tickets, and the file stays. It's not removed, since it can't be told from another run's.
-- The saved file gives each truck's `trips`, even if today's left it out. `--made` doesn't lower it.
-- A delivery that isn't rounded, because of its minimum, isn't marked on the ticket.
-- The saved file has `round_kg` only if today's does. `null` is a mistake, and isn't "left out".
-- Weights, volumes and densities are whole numbers from 1 to a billion. Capacity is rounded down.
-- A truck has at most 1,000 compartments.

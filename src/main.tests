@@ -3,11 +3,11 @@ import server/scenarios {
   CommandResult, check_all_or_nothing, check_concurrent, main_host, read_file, run_command,
   start_command, write_file,
 }
-import ./samples { truck_of }
-
-const example_cooperative: Str = embed "../example/cooperative.json"
-const example_orders: Str = embed "../example/orders.csv"
-const example_tickets: Str = embed "../example/tickets.txt"
+import ./command/helpers {
+  example_cooperative, example_orders, example_tickets, plain_truck, refusal, saved_in, truck_named,
+  write_cooperative, write_orders, write_with_109_waiting,
+}
+import ./cooperative { Truck }
 
 fn with_tool(scene: fn()) {
   scenarios.run(
@@ -26,7 +26,7 @@ test "the example's tickets" with scenarios {
 
 test "a day with no orders prints only the totals" with scenarios {
   with_tool(() => {
-    write_file("orders", "order,farm,feed,min_kg,max_kg\n")
+    write_orders("orders", [])
     expect run_command("coop orders").stdout.starts_with("== Totals\nLoads: 0, with 0 kg\n")
   })
 }
@@ -72,8 +72,7 @@ fn write_largest_truck(count: Int) {
     }
     `
   write_file("coop", file.replace("ALL", compartments))
-  rows = "1,Kerbrat,pig,1,1000000000\n2,Kerbrat,pig,999999999,1000000000\n"
-  write_file("orders", "order,farm,feed,min_kg,max_kg\n{rows}")
+  write_orders("orders", ["1,Kerbrat,pig,1,1000000000", "2,Kerbrat,pig,999999999,1000000000"])
 }
 
 test "a truck whose room is too large to add up is refused" with scenarios {
@@ -104,39 +103,16 @@ test "a damaged file is refused or planned, with no crash" (in_orders: Bool, at:
 
 // Plans these orders on a 6 t truck and a 12 t truck. `traces` is what their pipes and all but one
 // of their compartments have carried.
-fn expect_tickets(small_trips: Int, traces: Str, rows: [Text], tickets: Str) {
-  file = `
-    {
-      "mill": { "latitude": 48.178, "longitude": -2.754 },
-      "nearby_km": 20,
-      "feeds": [
-        { "name": "dairy", "kg_per_m3": 650, "never_after": ["medicated"] },
-        { "name": "pig", "kg_per_m3": 600, "never_after": ["medicated"] },
-        { "name": "medicated", "kg_per_m3": 580, "never_after": [] }
-      ],
-      "farms": [
-        { "name": "Kerbrat", "location": { "latitude": 48.302, "longitude": -2.701 } },
-        { "name": "Le Goff", "location": { "latitude": 48.234, "longitude": -2.732 } },
-        { "name": "Pen ar Hoat", "location": { "latitude": 48.012, "longitude": -3.021 } },
-        { "name": "Trebry", "location": { "latitude": 48.05, "longitude": -2.35 } }
-      ],
-      "trucks": [
-        {
-          "name": "Small", "max_kg": 6000, "trips": TRIPS, "pipe_carried": TRACES,
-          "compartments": [{ "litres": 6000, "carried": TRACES }, { "litres": 4000, "carried": [] }]
-        },
-        {
-          "name": "Large", "max_kg": 12000, "trips": 1, "pipe_carried": TRACES,
-          "compartments": [
-            { "litres": 10000, "carried": TRACES }, { "litres": 8500, "carried": TRACES }
-          ]
-        }
-      ]
-    }
-    `
+fn expect_tickets(rows: [Text], tickets: Str, small_trips: u32 = 1, traces: List<Text> = []) {
+  var small = truck_named("Small", 6000, [6000, 4000], small_trips)
+  small.pipe_carried = traces
+  small.compartments[0].carried = traces
+  var large = truck_named("Large", 12_000, [10_000, 8500])
+  large.pipe_carried = traces
+  for edit compartment in large.compartments { compartment.carried = traces }
   with_tool(() => {
-    write_file("coop", file.replace("TRIPS", "{small_trips}").replace("TRACES", traces))
-    write_file("orders", "order,farm,feed,min_kg,max_kg\n{rows.join("\n")}\n")
+    write_cooperative("coop", [small, large])
+    write_orders("orders", rows)
     expect run_command("coop orders") == CommandResult { stdout: tickets }
   })
 }
@@ -173,7 +149,7 @@ test "two loads swap trucks to carry a third order" with scenarios {
     "2,Pen ar Hoat,dairy,3000,3500",
     "3,Kerbrat,medicated,5000,5000",
   ]
-  expect_tickets(1, "[]", rows, tickets)
+  expect_tickets(rows, tickets)
 }
 
 test "loads that swap are cleaned and filled for their new trucks" with scenarios {
@@ -208,7 +184,7 @@ test "loads that swap are cleaned and filled for their new trucks" with scenario
     "2,Pen ar Hoat,dairy,3000,3500",
     "3,Le Goff,medicated,5000,5500",
   ]
-  expect_tickets(1, `["medicated"]`, rows, tickets)
+  expect_tickets(rows, tickets, traces: ["medicated"])
 }
 
 test "there's no swap if the other load is a kilogram too heavy for it" with scenarios {
@@ -246,7 +222,7 @@ test "there's no swap if the other load is a kilogram too heavy for it" with sce
     "2,Pen ar Hoat,dairy,6001,7000",
     "3,Kerbrat,medicated,5000,5000",
   ]
-  expect_tickets(1, "[]", rows, tickets)
+  expect_tickets(rows, tickets)
 }
 
 test "a later order doesn't take the room that a swap has made" with scenarios {
@@ -286,7 +262,7 @@ test "a later order doesn't take the room that a swap has made" with scenarios {
     "3,Kerbrat,medicated,5000,5000",
     "4,Le Goff,dairy,4000,4500",
   ]
-  expect_tickets(1, "[]", rows, tickets)
+  expect_tickets(rows, tickets)
 }
 
 test "a load that's swapped is cleaned of its new truck's earlier trip" with scenarios {
@@ -331,44 +307,7 @@ test "a load that's swapped is cleaned of its new truck's earlier trip" with sce
     "3,Kerbrat,pig,5000,5000",
     "4,Le Goff,medicated,5000,5000",
   ]
-  expect_tickets(2, "[]", rows, tickets)
-}
-
-// One truck, to follow from day to day. `more` is any further fields, each followed by a comma.
-fn one_truck(name: Str = "Iveco", trips: Int = 1, more: Str = "") -> Text {
-  file = `
-    {
-      MORE
-      "mill": { "latitude": 48.178, "longitude": -2.754 },
-      "nearby_km": 20,
-      "feeds": [
-        { "name": "dairy", "kg_per_m3": 650, "never_after": ["medicated"] },
-        { "name": "pig", "kg_per_m3": 600, "never_after": ["medicated"] },
-        { "name": "medicated", "kg_per_m3": 580, "never_after": [] }
-      ],
-      "farms": [
-        { "name": "Kerbrat", "location": { "latitude": 48.302, "longitude": -2.701 } },
-        { "name": "Le Goff", "location": { "latitude": 48.234, "longitude": -2.732 } },
-        { "name": "Pen ar Hoat", "location": { "latitude": 48.012, "longitude": -3.021 } },
-        { "name": "Trebry", "location": { "latitude": 48.05, "longitude": -2.35 } }
-      ],
-      "trucks": [
-        {
-          "name": "NAME", "max_kg": 9000, "trips": TRIPS, "pipe_carried": [],
-          "compartments": [{ "litres": 9000, "carried": [] }, { "litres": 5000, "carried": [] }]
-        }
-      ]
-    }
-    `
-  file.replace("NAME", name).replace("TRIPS", "{trips}").replace("MORE", more)
-}
-
-fn write_orders(path: Str, rows: [Text]) {
-  write_file(path, "order,farm,feed,min_kg,max_kg\n{rows.map(row => "{row}\n").join("")}")
-}
-
-fn refusal(exit_code: u8, message: Str) -> CommandResult {
-  CommandResult { exit_code, stderr: "feedtruck: {message}\n" }
+  expect_tickets(rows, tickets, small_trips: 2)
 }
 
 const two_waiting = `
@@ -401,7 +340,7 @@ test "a waiting order that's given a smaller range is loaded first" with scenari
 
     """
   with_tool(() => {
-    write_file("coop", one_truck(more: two_waiting))
+    write_cooperative("coop", [plain_truck()], more: two_waiting)
     write_orders("orders", ["303,Pen ar Hoat,dairy,5000,5500", "301,Kerbrat,pig,7000,8000"])
     expect run_command("coop orders") == CommandResult { stdout: tickets }
   })
@@ -409,12 +348,12 @@ test "a waiting order that's given a smaller range is loaded first" with scenari
 
 test "a mistake about a waiting order names it and its file" with scenarios {
   with_tool(() => {
-    write_file("coop", one_truck(more: two_waiting))
+    write_cooperative("coop", [plain_truck()], more: two_waiting)
     write_orders("orders", ["303,Pen ar Hoat,dairy,5000,5500", "301,Le Goff,pig,7000,8000"])
     clash = `order 301 is already waiting, with farm "Kerbrat" and feed "pig"`
     expect run_command("coop orders") == refusal(1, "in the orders, line 3: {clash}")
 
-    write_file("coop", one_truck(more: two_waiting.replace("dairy", "hay")))
+    write_cooperative("coop", [plain_truck()], more: two_waiting.replace("dairy", "hay"))
     expect run_command("coop orders")
       == refusal(1, `in the cooperative's file, waiting order 302: unknown feed "hay"`)
   })
@@ -430,7 +369,7 @@ test "cancelled orders are named in the totals, in the order that they waited" w
 
     """
   with_tool(() => {
-    write_file("coop", one_truck(more: two_waiting))
+    write_cooperative("coop", [plain_truck()], more: two_waiting)
     write_orders("orders", [])
     expect run_command("coop orders --cancel 302 --cancel 301") == CommandResult { stdout: totals }
   })
@@ -438,7 +377,7 @@ test "cancelled orders are named in the totals, in the order that they waited" w
 
 test "a row with a cancelled order's number is a new order, with a new turn" with scenarios {
   with_tool(() => {
-    write_file("coop", one_truck(more: two_waiting))
+    write_cooperative("coop", [plain_truck()], more: two_waiting)
     write_orders("orders", ["301,Le Goff,medicated,7000,8000"])
     tickets = run_command("coop orders --cancel 301").stdout
     expect tickets.contains("301    Le Goff  medicated  7000-8000  no room on today's trips\n")
@@ -449,7 +388,7 @@ test "a row with a cancelled order's number is a new order, with a new turn" wit
 
 test "only a waiting order can be cancelled, and only once" with scenarios {
   with_tool(() => {
-    write_file("coop", one_truck(more: two_waiting))
+    write_cooperative("coop", [plain_truck()], more: two_waiting)
     write_orders("orders", ["303,Pen ar Hoat,dairy,5000,5500"])
     expect run_command("coop orders --cancel 303")
       == refusal(2, `--cancel "303": no such order is waiting`)
@@ -458,12 +397,9 @@ test "only a waiting order can be cancelled, and only once" with scenarios {
   })
 }
 
-fn saved_in(path: Str) -> cooperative.Cooperative {
-  cooperative.parse(read_file(path) else panic("the file was saved"))
-}
-
-fn write_monday() {
-  write_file("monday.json", one_truck())
+// Monday delivers order 101, and leaves 102 and 103 waiting.
+fn write_two_days() {
+  write_cooperative("monday.json", [plain_truck()])
   write_orders("monday.csv", [
     "101,Kerbrat,medicated,4000,5000",
     "102,Pen ar Hoat,dairy,5000,5500",
@@ -518,7 +454,7 @@ test "Tuesday starts from Monday's traces and waiting orders" with scenarios {
 
     """
   with_tool(() => {
-    write_monday()
+    write_two_days()
     expect run_command(save_monday) == CommandResult { stdout: monday }
     expect run_command("tuesday.json tuesday.csv --cancel 103") == CommandResult { stdout: tuesday }
     expect run_command("tuesday.json monday.csv")
@@ -544,7 +480,7 @@ test "the saved file is indented, and lists just the last run's deliveries" with
 
     """
   with_tool(() => {
-    write_monday()
+    write_two_days()
     expect run_command(save_monday).exit_code == 0
     expect run_command("tuesday.json tuesday.csv --cancel 103 --save wednesday.json").exit_code == 0
     expect read_file("wednesday.json") is some(file) and file.ends_with(ending)
@@ -574,7 +510,7 @@ test "a day with no orders saves the cooperative as it was" with scenarios {
 
 test "a file that exists is never saved over" with scenarios {
   with_tool(() => {
-    write_monday()
+    write_two_days()
     expect run_command(save_monday).exit_code == 0
     path = each("tuesday.json", "monday.json", "tuesday.csv")
     before = read_file(path)
@@ -619,14 +555,14 @@ test "the file is saved before the tickets are printed" with scenarios {
 
 test "the file is saved whole or not at all" with scenarios {
   with_tool(() => {
-    write_monday()
+    write_two_days()
     check_all_or_nothing(save_monday)
   })
 }
 
 test "of two runs that save the same file, only one does" with scenarios {
   with_tool(() => {
-    write_monday()
+    write_two_days()
     check_concurrent(save_monday, "monday.json tuesday.csv --save tuesday.json")
   })
 }
@@ -680,7 +616,7 @@ test "a trip that wasn't made leaves no mark, and its order goes first the next 
 
     """
   with_tool(() => {
-    write_file("monday.json", one_truck("Iveco 19", trips: 2))
+    write_cooperative("monday.json", [Truck { ..plain_truck(trips: 2), name: "Iveco 19" }])
     write_orders("monday.csv", [
       "201,Kerbrat,medicated,7000,8000",
       "202,Pen ar Hoat,dairy,7000,8000",
@@ -730,21 +666,11 @@ test "a count has to be digits, and within the planned loads and not just the tr
   count = each("2", "", "-0", "+1", " 1", "1.0", "one", "99999999999999999999")
   option = "--made \"Iveco={count}\""
   with_tool(() => {
-    write_file("coop", one_truck(trips: 5))
+    write_cooperative("coop", [plain_truck(trips: 5)])
     write_orders("orders", ["1,Kerbrat,pig,1,2"])
     expect run_command("coop orders {option}")
       == refusal(2, "{option}: the count must be from 0 to the 1 planned, in digits alone")
   })
-}
-
-// Writes a cooperative whose scale has this step, and whose only truck is this one.
-fn write_with_step(path: Str, step_kg: Int, truck: cooperative.Truck) {
-  day = cooperative.parse(one_truck(more: "\"round_kg\": {step_kg},"))
-  write_file(path, cooperative.Cooperative { ..day, trucks: [truck] }.to_json())
-}
-
-fn iveco(max_kg: cooperative.Amount, sizes: List<Int>) -> cooperative.Truck {
-  cooperative.Truck { ..truck_of(max_kg, sizes), name: "Iveco" }
 }
 
 test "each compartment is rounded down, and a step of 1 changes nothing" with scenarios {
@@ -782,13 +708,13 @@ test "each compartment is rounded down, and a step of 1 changes nothing" with sc
     Cleanouts: 1 of compartments, 0 of pipes
 
     """
-  var truck = iveco(9500, [7000, 5500, 3500])
+  var truck = truck_named("Iveco", 9500, [7000, 5500, 3500])
   truck.compartments[1].carried = ["medicated"]
   with_tool(() => {
     write_orders("orders", ["1,Kerbrat,dairy,8000,9000"])
-    write_with_step("coop", 50, truck)
+    write_cooperative("coop", [truck], more: `"round_kg": 50,`)
     expect run_command("coop orders") == CommandResult { stdout: rounded }
-    write_with_step("coop", 1, truck)
+    write_cooperative("coop", [truck], more: `"round_kg": 1,`)
     expect run_command("coop orders") == CommandResult { stdout: exact }
   })
 }
@@ -816,11 +742,8 @@ test "limits and agreed ranges aren't rounded" with scenarios {
 
     """
   with_tool(() => {
-    write_with_step("coop", 100, cooperative.Truck {
-      ..truck_of(7030, [9000, 4000]),
-      name: "Renault",
-    })
-
+    truck = truck_named("Renault", 7030, [9000, 4000])
+    write_cooperative("coop", [truck], more: `"round_kg": 100,`)
     write_orders("orders", [
       "1,Kerbrat,pig,4000,5500",
       "2,Le Goff,medicated,1500,2300",
@@ -849,7 +772,7 @@ test "a whole number of steps stays, and so does less than one" with scenarios {
 
     """
   with_tool(() => {
-    write_with_step("coop", 50, iveco(9500, [7000, 60]))
+    write_cooperative("coop", [truck_named("Iveco", 9500, [7000, 60])], more: `"round_kg": 50,`)
     write_orders("orders", ["1,Kerbrat,pig,3500,3900", "2,Le Goff,medicated,20,30"])
     expect run_command("coop orders") == CommandResult { stdout: tickets }
   })
@@ -857,7 +780,7 @@ test "a whole number of steps stays, and so does less than one" with scenarios {
 
 test "an order for an exact weight gets all of it, whatever the step" with scenarios {
   with_tool(() => {
-    write_with_step("coop", 50, iveco(9000, [9000, 5000]))
+    write_cooperative("coop", [plain_truck()], more: `"round_kg": 50,`)
     write_orders("orders", ["1,Kerbrat,pig,8000,8000"])
     tickets = run_command("coop orders").stdout
     expect tickets.contains("pig   5142   95%") and tickets.contains("pig   2858   95%")
@@ -905,59 +828,52 @@ test "the next day is rounded too" with scenarios {
 
     """
   with_tool(() => {
-    write_with_step("monday.json", 50, cooperative.Truck { ..iveco(9000, [9000, 5100]), trips: 2 })
+    truck = truck_named("Iveco", 9000, [9000, 5100], trips: 2)
+    write_cooperative("monday.json", [truck], more: `"round_kg": 50,`)
     write_orders("monday.csv", [
       "1,Kerbrat,medicated,4000,5020",
       "2,Pen ar Hoat,dairy,7010,8090",
       "3,Trebry,pig,18000,20000",
     ])
     write_orders("tuesday.csv", [])
-    expect run_command("{save_monday} --made Iveco=1") == CommandResult { stdout: monday }
+    expect run_command("monday.json monday.csv --save tuesday.json --made Iveco=1")
+      == CommandResult { stdout: monday }
     expect run_command("tuesday.json tuesday.csv --cancel 3") == CommandResult { stdout: tuesday }
   })
 }
 
 test "a step that isn't a whole number from 1 up is a mistake in the file" with scenarios {
   with_tool(() => {
-    write_file("coop", one_truck(more: "\"round_kg\": {each("0", "12.5")},"))
+    write_cooperative("coop", [plain_truck()], more: "\"round_kg\": {each("0", "12.5")},")
     result = run_command("coop orders")
     expect result.exit_code == 1 and result.stdout.is_empty()
     expect result.stderr.starts_with(`feedtruck: in the cooperative's file, "round_kg": `)
   })
 }
 
-fn write_with_trucks(path: Str, trucks: List<cooperative.Truck>, more: Str = "") {
-  write_file(
-    path,
-    cooperative.Cooperative { ..cooperative.parse(one_truck(more: more)), trucks }.to_json(),
-  )
-}
-
 fn not_the_mornings() -> CommandResult {
   refusal(1, "this isn't the morning's plan: give the same files and --cancel options as then")
 }
 
-fn write_morning() {
-  write_with_trucks("monday.json", [
-    cooperative.Truck { ..iveco(9000, [7000, 5500, 3500]), trips: 2 },
-  ])
-  write_orders("monday.csv", ["1,Kerbrat,medicated,3500,4000", "2,Pen ar Hoat,dairy,7000,8000"])
-  write_file("printed.txt", run_command("monday.json monday.csv").stdout)
+// Plans two trips, and keeps their printout in printed.txt.
+fn print_two_trips() {
+  write_cooperative("coop", [truck_named("Iveco", 9000, [7000, 5500, 3500], trips: 2)])
+  write_orders("orders", ["1,Kerbrat,medicated,3500,4000", "2,Pen ar Hoat,dairy,7000,8000"])
+  write_file("printed.txt", run_command("coop orders").stdout)
 }
 
 test "the evening is refused if a row was deleted since the morning" with scenarios {
   with_tool(() => {
-    write_morning()
+    print_two_trips()
     write_orders("edited.csv", ["2,Pen ar Hoat,dairy,7000,8000"])
-    expect run_command("monday.json edited.csv --tickets printed.txt --save tuesday.json")
-      == not_the_mornings()
-    expect read_file("tuesday.json") is none
+    expect run_command("coop edited.csv --tickets printed.txt --save next") == not_the_mornings()
+    expect read_file("next") is none
   })
 }
 
 test "the evening is refused if it forgets the morning's --cancel" with scenarios {
   with_tool(() => {
-    write_tuesday()
+    write_with_109_waiting("coop")
     write_orders("orders", ["201,Kerbrat,dairy,4000,4500"])
     write_file("printed.txt", run_command("coop orders --cancel 109").stdout)
     expect run_command("coop orders --tickets printed.txt --save next") == not_the_mornings()
@@ -990,9 +906,9 @@ test "with the morning's printout, the evening goes on as it would without it" w
     Cleanouts: 0 of compartments, 0 of pipes
 
     """
-  command = "monday.json monday.csv --made Iveco=1"
+  command = "coop orders --made Iveco=1"
   with_tool(() => {
-    write_morning()
+    print_two_trips()
     expect run_command("{command} --tickets printed.txt") == CommandResult { stdout: evening }
     expect run_command("{command} --tickets printed.txt --save checked")
       == CommandResult { stdout: evening }
@@ -1031,17 +947,6 @@ test "the printout is checked after the CSV, and before --made" with scenarios {
   })
 }
 
-// Order 109 waits, and 101 was delivered.
-fn write_tuesday() {
-  left = `
-    "waiting": [
-      { "order": "109", "farm": "Pen ar Hoat", "feed": "pig", "min_kg": 7000, "max_kg": 8000 }
-    ],
-    "delivered": ["\u202f101"],
-    `
-  write_with_trucks("coop", [iveco(9000, [7000, 5500, 3500])], more: left)
-}
-
 test "a no-break space doesn't make a waiting order a new one" with scenarios {
   tickets = """
     == Iveco, trip 1: 7400 of 9000 kg, about 55 km
@@ -1061,7 +966,7 @@ test "a no-break space doesn't make a waiting order a new one" with scenarios {
 
     """
   with_tool(() => {
-    write_tuesday()
+    write_with_109_waiting("coop")
     write_orders("orders", [
       "109\u{a0},\u{a0}Pen ar Hoat,pig,7000,7400\u{202f}",
       "\u{a0},,\u{202f},,",
@@ -1072,15 +977,11 @@ test "a no-break space doesn't make a waiting order a new one" with scenarios {
 
 test "a no-break space doesn't get a delivered order loaded again" with scenarios {
   with_tool(() => {
-    write_tuesday()
+    write_with_109_waiting("coop")
     write_orders("orders", ["101\u{a0},Kerbrat,dairy,4000,4500"])
     expect run_command("coop orders")
       == refusal(1, "in the orders, line 2: order 101 was already delivered")
   })
-}
-
-fn named(name: Str, max_kg: cooperative.Amount, sizes: List<Int>) -> cooperative.Truck {
-  cooperative.Truck { ..truck_of(max_kg, sizes), name }
 }
 
 test "eleven compartments take every maximum" with scenarios {
@@ -1117,7 +1018,7 @@ test "eleven compartments take every maximum" with scenarios {
     """
   sizes: List<Int> = [4000, 3600, 3400, 4100, 3200, 4700, 4200, 3100, 5300, 6200, 4500]
   with_tool(() => {
-    write_with_trucks("coop", [named("Semi", 40_000, sizes)])
+    write_cooperative("coop", [truck_named("Semi", 40_000, sizes)])
     write_orders("orders", [
       "1,Le Goff,dairy,1000,2010",
       "2,Kerbrat,pig,3600,5280",
@@ -1174,7 +1075,7 @@ test "sixteen compartments take every maximum" with scenarios {
     3660, 2480, 3440, 3770, 2570, 1600, 2160, 3970, 2800, 2740, 2530, 3850, 3500, 3620, 2270, 2720,
   ]
   with_tool(() => {
-    write_with_trucks("coop", [named("Semi", 30_000, sizes)])
+    write_cooperative("coop", [truck_named("Semi", 30_000, sizes)])
     write_orders("orders", [
       "1,Kerbrat,pig,1500,2196",
       "2,Kerbrat,pig,2100,3120",
@@ -1224,9 +1125,9 @@ test "an order doesn't wait while the same order, listed later, is loaded" with 
     Cleanouts: 0 of compartments, 0 of pipes
 
     """
-  trucks: List<cooperative.Truck> = [
-    named("Big", 21_000, [15_000, 13_500, 7000]),
-    named("Small", 5000, [5000, 3500]),
+  trucks: List<Truck> = [
+    truck_named("Big", 21_000, [15_000, 13_500, 7000]),
+    truck_named("Small", 5000, [5000, 3500]),
   ]
   yesterdays = `
     "waiting": [
@@ -1246,7 +1147,7 @@ test "an order doesn't wait while the same order, listed later, is loaded" with 
   ]
   (more, first_row) = each(("", 0), (yesterdays, 4))
   with_tool(() => {
-    write_with_trucks("coop", trucks, more: more)
+    write_cooperative("coop", trucks, more: more)
     write_orders("orders", rows[first_row..])
     expect run_command("coop orders") == CommandResult { stdout: tickets }
   })

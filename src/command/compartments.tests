@@ -1,7 +1,8 @@
 // Which compartments a load's orders get, and how they're unloaded.
 import server/scenarios { CommandResult, run_command }
+import ../cooperative { Compartment, Truck }
 import ../main { with_tool }
-import ./helpers { truck_named, write_cooperative, write_orders }
+import ./helpers { replace_in, truck_named, write_cooperative, write_orders }
 
 test "eleven compartments take every maximum" with scenarios {
   tickets = """
@@ -106,6 +107,78 @@ test "sixteen compartments take every maximum" with scenarios {
       "8,Kerbrat,pig,1600,2382",
       "9,Kerbrat,dairy,3000,4322",
     ])
+    expect run_command("coop orders") == CommandResult { stdout: tickets }
+  })
+}
+
+test "on seventeen compartments, an order still keeps to the clean ones" with scenarios {
+  tickets = """
+    == Semi, trip 1: 7150 of 30000 kg, about 29 km
+    Compartment  First  Feed       kg  Full  Order  Farm     Traces afterward
+    1 (1000 L)   -      (empty)     0    0%  -      -        medicated
+    2 (1000 L)   -      (empty)     0    0%  -      -        medicated
+    3 (1000 L)   -      (empty)     0    0%  -      -        medicated
+    4 (1000 L)   -      (empty)     0    0%  -      -        medicated
+    5 (1000 L)   -      (empty)     0    0%  -      -        medicated
+    6 (1000 L)   -      (empty)     0    0%  -      -        medicated
+    7 (1000 L)   -      (empty)     0    0%  -      -        medicated
+    8 (1000 L)   -      (empty)     0    0%  -      -        medicated
+    9 (6000 L)   -      dairy    3900  100%  1      Kerbrat  dairy
+    10 (1000 L)  -      (empty)     0    0%  -      -        medicated
+    11 (1000 L)  -      (empty)     0    0%  -      -        medicated
+    12 (1000 L)  -      (empty)     0    0%  -      -        medicated
+    13 (1000 L)  -      (empty)     0    0%  -      -        medicated
+    14 (1000 L)  -      (empty)     0    0%  -      -        medicated
+    15 (1000 L)  -      (empty)     0    0%  -      -        medicated
+    16 (1000 L)  -      (empty)     0    0%  -      -        medicated
+    17 (5000 L)  -      dairy    3250  100%  1      Kerbrat  dairy
+
+    Unload  First  Farm     Order  Feed     kg  Agreed kg  From
+    1       -      Kerbrat  1      dairy  7150  6500-8000  9, 17
+    Pipe's traces afterward: dairy
+
+    == Totals
+    Loads: 1, with 7150 kg
+    Orders: 1 loaded, 0 waiting
+    Cleanouts: 0 of compartments, 0 of pipes
+
+    """
+  var truck = truck_named("Semi", 30_000, List.filled(17, 1000))
+  for edit compartment in truck.compartments { compartment.carried = ["medicated"] }
+  truck.compartments[8] = Compartment { litres: 6000, carried: [] }
+  truck.compartments[16] = Compartment { litres: 5000, carried: [] }
+  with_tool(() => {
+    write_cooperative("coop", [truck])
+    write_orders("orders", ["1,Kerbrat,dairy,6500,8000"])
+    expect run_command("coop orders") == CommandResult { stdout: tickets }
+  })
+}
+
+test "the pipe is cleaned on the road if that saves a cleanout" with scenarios {
+  tickets = """
+    == Iveco, trip 1: 6200 of 9000 kg, about 29 km
+    Compartment  First  Feed         kg  Full  Order  Farm     Traces afterward
+    1 (7000 L)   -      pig        4000   95%  1      Kerbrat  pig
+    2 (4000 L)   -      medicated  2200   94%  2      Le Goff  medicated
+
+    Unload  First       Farm     Order  Feed         kg  Agreed kg  From
+    1       -           Le Goff  2      medicated  2200  2000-2200  2
+    2       CLEAN PIPE  Kerbrat  1      pig        4000  3500-4000  1
+    Pipe's traces afterward: pig
+
+    == Totals
+    Loads: 1, with 6200 kg
+    Orders: 2 loaded, 0 waiting
+    Cleanouts: 0 of compartments, 1 of pipes
+
+    """
+  truck = Truck { ..truck_named("Iveco", 9000, [7000, 4000]), pipe_carried: ["medicated"] }
+  with_tool(() => {
+    write_cooperative("coop", [truck])
+
+    // Now neither feed may follow the other.
+    replace_in("coop", `"never_after": []`, `"never_after": ["pig"]`)
+    write_orders("orders", ["1,Kerbrat,pig,3500,4000", "2,Le Goff,medicated,2000,2200"])
     expect run_command("coop orders") == CommandResult { stdout: tickets }
   })
 }

@@ -70,6 +70,10 @@ pub fn write_orders(path: Str, rows: [Text]) {
   write_file(path, "order,farm,feed,min_kg,max_kg\n{rows.map(row => "{row}\n").join("")}")
 }
 
+pub fn replace_in(path: Str, before: Str, after: Str) {
+  write_file(path, (read_file(path) else panic("the file was written")).replace(before, after))
+}
+
 pub fn saved_in(path: Str) -> Cooperative {
   cooperative.parse(read_file(path) else panic("the file was saved"))
 }

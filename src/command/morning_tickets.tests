@@ -2,7 +2,7 @@
 import server/scenarios { CommandResult, read_file, run_command, write_file }
 import ../main { with_tool }
 import ./helpers {
-  example_tickets, refusal, saved_in, truck_named, write_cooperative, write_orders,
+  example_tickets, plain_truck, refusal, saved_in, truck_named, write_cooperative, write_orders,
   write_with_109_waiting,
 }
 
@@ -99,5 +99,14 @@ test "the printout is checked after the CSV, and before --made" with scenarios {
       == refusal(2, `"x": no such file or folder`)
     expect run_command("coop orders --tickets other --made T=1") == not_the_mornings()
     expect read_file("next") is none
+  })
+}
+
+test "a printout that's lost is reported before an unknown truck" with scenarios {
+  with_tool(() => {
+    write_cooperative("coop", [plain_truck()])
+    write_orders("orders", ["1,Kerbrat,pig,4000,5000"])
+    expect run_command("coop orders --tickets lost.txt --made Volvo=1")
+      == refusal(2, `"lost.txt": no such file or folder`)
   })
 }

@@ -118,6 +118,34 @@ test "an order for an exact weight gets all of it, whatever the step" with scena
   })
 }
 
+test "a delivery that its minimum keeps as planned doesn't stop another from being rounded"
+    with scenarios {
+  tickets = """
+    == Iveco, trip 1: 9100 of 12000 kg, about 29 km
+    Compartment  First  Feed         kg  Full  Order  Farm     Traces afterward
+    1 (9000 L)   -      pig        5142   95%  1      Kerbrat  pig
+    2 (5000 L)   -      pig        2858   95%  1      Kerbrat  pig
+    3 (2000 L)   -      medicated  1100   94%  2      Le Goff  medicated
+
+    Unload  First  Farm     Order  Feed         kg  Agreed kg  From
+    1       -      Kerbrat  1      pig        8000  8000-8000  1, 2
+    2       -      Le Goff  2      medicated  1100  1000-1130  3
+    Pipe's traces afterward: pig, medicated
+
+    == Totals
+    Loads: 1, with 9100 kg
+    Orders: 2 loaded, 0 waiting
+    Cleanouts: 0 of compartments, 0 of pipes
+
+    """
+  truck = truck_named("Iveco", 12_000, [9000, 5000, 2000])
+  with_tool(() => {
+    write_cooperative("coop", [truck], more: `"round_kg": 50,`)
+    write_orders("orders", ["1,Kerbrat,pig,8000,8000", "2,Le Goff,medicated,1000,1130"])
+    expect run_command("coop orders") == CommandResult { stdout: tickets }
+  })
+}
+
 test "the next day is rounded too" with scenarios {
   monday = """
     == Iveco, trip 1: 5000 of 9000 kg, about 29 km

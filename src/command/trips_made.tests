@@ -112,3 +112,12 @@ test "a count has to be digits, and within the planned loads and not just the tr
       == refusal(2, "{option}: the count must be from 0 to the 1 planned, in digits alone")
   })
 }
+
+test "a truck can't have made a trip that it had to spare" with scenarios {
+  with_tool(() => {
+    write_cooperative("coop", [plain_truck(trips: 3)])
+    write_orders("orders", ["1,Kerbrat,pig,4000,5000"])
+    expect run_command("coop orders --made Iveco=2")
+      == refusal(2, `--made "Iveco=2": the count must be from 0 to the 1 planned, in digits alone`)
+  })
+}

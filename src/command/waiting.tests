@@ -70,13 +70,31 @@ test "cancelled orders are named in the totals, in the order that they waited" w
 }
 
 test "a row with a cancelled order's number is a new order, with a new turn" with scenarios {
+  tickets = """
+    == Iveco, trip 1: 7000 of 9000 kg, about 67 km
+    Compartment  First  Feed     kg  Full  Order  Farm    Traces afterward
+    1 (9000 L)   -      dairy  4500   76%  302    Trebry  dairy
+    2 (5000 L)   -      dairy  2500   76%  302    Trebry  dairy
+
+    Unload  First  Farm    Order  Feed     kg  Agreed kg  From
+    1       -      Trebry  302    dairy  7000  6000-7000  1, 2
+    Pipe's traces afterward: dairy
+
+    == Waiting
+    Order  Farm     Feed       Agreed kg  Why
+    301    Le Goff  medicated  7000-8000  no room on today's trips
+
+    == Totals
+    Loads: 1, with 7000 kg
+    Orders: 1 loaded, 1 waiting
+    Cleanouts: 0 of compartments, 0 of pipes
+    Cancelled: 301
+
+    """
   with_tool(() => {
     write_cooperative("coop", [plain_truck()], more: two_waiting)
     write_orders("orders", ["301,Le Goff,medicated,7000,8000"])
-    tickets = run_command("coop orders --cancel 301").stdout
-    expect tickets.contains("301    Le Goff  medicated  7000-8000  no room on today's trips\n")
-    expect tickets.contains("Orders: 1 loaded, 1 waiting\n")
-    expect tickets.ends_with("Cancelled: 301\n")
+    expect run_command("coop orders --cancel 301") == CommandResult { stdout: tickets }
   })
 }
 
@@ -149,6 +167,44 @@ test "an order doesn't wait while the same order, listed later, is loaded" with 
   with_tool(() => {
     write_cooperative("coop", trucks, more: more)
     write_orders("orders", rows[first_row..])
+    expect run_command("coop orders") == CommandResult { stdout: tickets }
+  })
+}
+
+test "an order that only an idle truck could carry has no room, and isn't too large"
+    with scenarios {
+  tickets = """
+    == Small, trip 1: 3500 of 6000 kg, about 67 km
+    Compartment  First  Feed       kg  Full  Order  Farm    Traces afterward
+    1 (6000 L)   -      dairy    3500   89%  3      Trebry  dairy
+    2 (4000 L)   -      (empty)     0    0%  -      -       (clean)
+
+    Unload  First  Farm    Order  Feed     kg  Agreed kg  From
+    1       -      Trebry  3      dairy  3500  3000-3500  1
+    Pipe's traces afterward: dairy
+
+    == Waiting
+    Order  Farm     Feed  Agreed kg    Why
+    1      Kerbrat  pig   12000-12000  no room on today's trips
+    2      Le Goff  pig   12001-12500  too large for any truck: split it
+
+    == Totals
+    Loads: 1, with 3500 kg
+    Orders: 1 loaded, 2 waiting
+    Cleanouts: 0 of compartments, 0 of pipes
+
+    """
+  trucks: List<Truck> = [
+    truck_named("Small", 6000, [6000, 4000]),
+    truck_named("Large", 12_000, [10_000, 10_000], trips: 0),
+  ]
+  with_tool(() => {
+    write_cooperative("coop", trucks)
+    write_orders("orders", [
+      "1,Kerbrat,pig,12000,12000",
+      "2,Le Goff,pig,12001,12500",
+      "3,Trebry,dairy,3000,3500",
+    ])
     expect run_command("coop orders") == CommandResult { stdout: tickets }
   })
 }

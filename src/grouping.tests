@@ -16,6 +16,57 @@ fn large() -> Truck { truck_of(9000, [6000, 6000, 6000]) }
 fn roomy(max_kg: Int) -> Truck { truck_of(max_kg, [30_000, 30_000, 30_000]) }
 fn pig(kg: Int, east: Int) -> Order { order_of(:pig, kg, kg, east) }
 
+// Each pair is the least and the most that may be drawn.
+fn draw_trucks(
+  edit rng: random.Rng,
+  count: (Int, Int),
+  compartments: (Int, Int),
+  trips: (Int, Int),
+  litres: (Int, Int) = (2000, 11_999),
+  max_kg: (Int, Int) = (3000, 17_999),
+) -> List<Truck> {
+  List.filled_by(draw(edit rng, count), _ => {
+    sizes = List<Int>.filled_by(draw(edit rng, compartments), _ => draw(edit rng, litres))
+    Truck { ..truck_of(draw(edit rng, max_kg), sizes), trips: u32(draw(edit rng, trips)) }
+  })
+}
+
+fn draw(edit rng: random.Rng, bounds: (Int, Int)) -> Int { rng.between(bounds.0, bounds.1) }
+
+// The weight of a small, a middling or a large order.
+fn draw_kg(edit rng: random.Rng) -> Int { 500 + rng.below([2000, 6000, 15_000][rng.below(3)]) }
+
+// Tries every way to give out the compartments, and shares no code with the planner's searches.
+fn can_fit(truck: Truck, orders: [Order]) -> Bool {
+  orders.sum(order => order.min_kg) <= truck.max_kg
+    and can_cover(truck.compartments, orders, orders.map(order => Int(order.min_kg)))
+}
+
+fn can_cover(compartments: [cooperative.Compartment], orders: [Order], lacking_kg: [Int]) -> Bool {
+  first = compartments.first() else return lacking_kg.all(kg => kg <= 0)
+  for at, order in orders {
+    var rest = copy lacking_kg
+    rest[at] -= first.litres * order.feed.kg_per_m3 / 1000
+    if can_cover(compartments[1..], orders, rest) { return true }
+  }
+
+  false
+}
+
+// The waiting orders that could join a load, as it is or after it swaps trucks with another.
+fn waiting_needlessly(trucks: List<Truck>, orders: [Order]) -> List<Int> {
+  groups = group(day_with(trucks), orders)
+  waiting_of(trucks, orders).filter(order => groups.any(joined => {
+    larger = joined.orders(orders) + [orders[order]]
+    is_close =
+      larger.all(each => each.farm.location.metres_to(orders[order].farm.location) <= 10_000)
+    is_close
+      and (can_fit(trucks[joined.truck], larger) or groups.any(other => {
+        can_fit(trucks[other.truck], larger) and can_fit(trucks[joined.truck], other.orders(orders))
+      }))
+  }))
+}
+
 test "orders share a load only if every two farms are near each other" {
   expect grouped([large(), large()], [pig(1, 0), pig(1, 10), pig(1, 11)]) == "0: [0, 1], 1: [2]"
 }
@@ -77,15 +128,15 @@ test "an order that a swap has placed keeps a place as loads are moved about for
 
 test "an order that's added at the bottom of the list never makes an earlier one wait" {
   var rng = random.new(u64(each(0..200)))
-  trucks = List.filled_by(4 + rng.below(4), _ => {
-    sizes = List<Int>.filled_by(2 + rng.below(4), _ => 2000 + rng.below(8000))
-    Truck { ..truck_of(5000 + rng.below(15_000), sizes), trips: u32(1 + rng.below(2)) }
-  })
-
-  orders = List.filled_by(40, _ => {
-    pig(500 + rng.below([2000, 6000, 15_000][rng.below(3)]), rng.below(50))
-  })
-
+  trucks = draw_trucks(
+    edit rng,
+    count: (4, 7),
+    compartments: (2, 5),
+    trips: (1, 2),
+    litres: (2000, 9999),
+    max_kg: (5000, 19_999),
+  )
+  orders = List.filled_by(40, _ => pig(draw_kg(edit rng), rng.below(50)))
   var before = List<Int>()
   for added in 0..orders.size {
     after = waiting_of(trucks, orders[..added + 1])
@@ -147,46 +198,11 @@ test "a waiting order joins a later order's new load, if a swap lets it" {
   expect grouped(trucks, first + [pig(1000, 50)]) == "2: [0, 1], 1: [2], 0: [3, 4]"
 }
 
-// Tries every way to give out the compartments, and shares no code with the planner's searches.
-fn can_fit(truck: Truck, orders: [Order]) -> Bool {
-  orders.sum(order => order.min_kg) <= truck.max_kg
-    and can_cover(truck.compartments, orders, orders.map(order => Int(order.min_kg)))
-}
-
-fn can_cover(compartments: [cooperative.Compartment], orders: [Order], lacking_kg: [Int]) -> Bool {
-  first = compartments.first() else return lacking_kg.all(kg => kg <= 0)
-  for at, order in orders {
-    var rest = copy lacking_kg
-    rest[at] -= first.litres * order.feed.kg_per_m3 / 1000
-    if can_cover(compartments[1..], orders, rest) { return true }
-  }
-
-  false
-}
-
-// The waiting orders that could join a load, as it is or after it swaps trucks with another.
-fn waiting_needlessly(trucks: List<Truck>, orders: [Order]) -> List<Int> {
-  groups = group(day_with(trucks), orders)
-  waiting_of(trucks, orders).filter(order => groups.any(joined => {
-    larger = joined.orders(orders) + [orders[order]]
-    is_close =
-      larger.all(each => each.farm.location.metres_to(orders[order].farm.location) <= 10_000)
-    is_close
-      and (can_fit(trucks[joined.truck], larger) or groups.any(other => {
-        can_fit(trucks[other.truck], larger) and can_fit(trucks[joined.truck], other.orders(orders))
-      }))
-  }))
-}
-
 test "no order waits while it could join a load, as it is or after a swap" {
   var rng = random.new(u64(each(0..600)))
-  trucks = List.filled_by(2 + rng.below(5), _ => {
-    sizes = List<Int>.filled_by(1 + rng.below(4), _ => 2000 + rng.below(10_000))
-    Truck { ..truck_of(3000 + rng.below(15_000), sizes), trips: u32(rng.below(4)) }
-  })
-
+  trucks = draw_trucks(edit rng, count: (2, 6), compartments: (1, 4), trips: (0, 3))
   orders = List.filled_by(1 + rng.below(30), _ => {
-    kg = 500 + rng.below([2000, 6000, 15_000][rng.below(3)])
+    kg = draw_kg(edit rng)
     order_of(Kind.all[rng.below(4)], kg, kg + rng.below(900), rng.below(50))
   })
 
@@ -234,13 +250,9 @@ test "an order is never passed over for a later one like it, and nor does one lo
 
 test "knowing which orders are stuck never changes where an order goes" {
   var rng = random.new(u64(each(0..300)))
-  trucks = List.filled_by(2 + rng.below(5), _ => {
-    sizes = List<Int>.filled_by(1 + rng.below(5), _ => 2000 + rng.below(10_000))
-    Truck { ..truck_of(3000 + rng.below(15_000), sizes), trips: u32(rng.below(3)) }
-  })
-
+  trucks = draw_trucks(edit rng, count: (2, 6), compartments: (1, 5), trips: (0, 2))
   orders = List.filled_by(30, _ => {
-    kg = 500 + rng.below([2000, 6000, 15_000][rng.below(3)])
+    kg = draw_kg(edit rng)
     order_of(Kind.all[rng.below(4)], kg, kg, rng.below(25))
   })
 

@@ -143,9 +143,9 @@ Each proof is about one run, and only `--tickets` ties the evening's to the morn
 an edit that changes nothing in the printout, such as one to the traces of a truck with no load.
 
 **Only tested:**
-- Reading the files and printing the plan. test/audit.py shares no code with the program. It checks
-  every number and instruction in the printout, on generated days of up to 1,500 orders and on days
-  at the limits of what the files allow.
+- Reading the files and printing the plan. test/helpers/auditor.py shares no code with the program.
+  It checks every number and instruction in the printout, on generated days of up to 1,500 orders
+  and on days at the limits of what the files allow.
 - Checking `waiting`, changing a range, refusing a repeated or delivered number, and reading
   `--cancel` and `--made`. The order of the saved lists, that the rest of the saved file is as
   today's, and that saving never changes the tickets. test/weeks.py runs several days in a row, and
@@ -164,7 +164,7 @@ an edit that changes nothing in the printout, such as one to the traces of a tru
   every way. Large ones are checked with loads that are known to fit.
 - Which load, truck and swap an order prefers, and that a truck makes its most urgent load first.
 - That a busy day takes under 15 s, with 400 small orders on trucks of 16 compartments, or 1,500
-  orders on smaller trucks, listed in four ways (test/busy_days.py and test/drawn_days.py).
+  orders on smaller trucks, listed in four ways (test/busy_days.py and test/busy_drawn_days.py).
 - That adding an order at the bottom of the list never makes an earlier one wait.
 - How a shortage of weight is shared, that an order's compartments are filled to the same level
   before rounding, and that a trip visits each farm once.

@@ -4,7 +4,9 @@ import collections
 import random
 import re
 
-from audit import Audit, generate, generate_odd, plan, rows
+from helpers.auditor import Audit, rows
+from helpers.days import generate, generate_odd
+from helpers.program import plan
 
 
 def split_weights(output):

@@ -4,30 +4,15 @@
 The books are kept from the printed tickets alone, and never from a saved file.
 """
 import json
-import os
 import random
 import re
-import subprocess
 from pathlib import Path
 
-from audit import Audit, generate, generate_odd, plan, rows
+from helpers.auditor import Audit, rows
+from helpers.days import generate, generate_odd
+from helpers.program import plan, printout, run, write_orders
 
 NOT_MADE = "trip not made"
-
-
-def run(*arguments):
-    return subprocess.run([os.environ["PROGRAM"], *arguments], capture_output=True, text=True)
-
-
-def printout(*arguments):
-    result = run(*arguments)
-    assert (result.returncode, result.stderr) == (0, ""), result
-    return result.stdout
-
-
-def write_orders(orders, path="today.csv"):
-    lines = [",".join(map(str, (number, *order))) for number, order in orders.items()]
-    Path(path).write_text("\n".join(["order,farm,feed,min_kg,max_kg", *lines]))
 
 
 def sections(output):
@@ -102,7 +87,7 @@ def draw_slip(rng, waiting, cancelled, listed):
 def audit_slip(rng, today, options, changes, books):
     """Whatever has changed since the morning, nothing is saved but what its tickets say."""
     cancelled, listed = draw_slip(rng, *changes)
-    write_orders(listed, "slip.csv")
+    write_orders("slip.csv", listed)
     Path("slip.json").unlink(missing_ok=True)
     command = [today, "slip.csv", *(f"--cancel={each}" for each in cancelled)]
     unchecked = run(*command)
@@ -130,7 +115,7 @@ def audit_days(rng, cooperative, all_orders, days):
     for day in range(days):
         today, tomorrow = f"day{day}.json", f"day{day + 1}.json"
         cancelled, listed = draw_changes(rng, waiting, dict(list(all_orders.items())[day::days]))
-        write_orders(listed)
+        write_orders("today.csv", listed)
         files = {path: Path(path).read_bytes() for path in (today, "today.csv")}
         command = [*files, *(f"--cancel={each}" for each in rng.sample(cancelled, len(cancelled)))]
         last_lines = [f"Cancelled: {', '.join(cancelled)}"] if cancelled else []

@@ -1,74 +1,15 @@
-#!/usr/bin/env python3
-"""Plans generated days with the built program, and audits the printed tickets against SPEC.md.
+"""Audits a day's printout against SPEC.md.
 
 It shares no code with the program, and follows each truck's traces by itself.
 """
 import copy
 import functools
 import itertools
-import json
 import math
-import os
-import random
 import re
-import subprocess
-import time
 
 NO_ROOM = "no room on today's trips"
 TOO_LARGE = "too large for any truck: split it"
-
-# Each order's minimum is at most one of these. Small orders make long routes.
-MIXED_ORDERS = (2_000, 6_000, 6_000, 26_000)
-SMALL_ORDERS = (1_000, 2_000)
-
-
-def generate(rng, order_count, truck_count, most_compartments, sizes=MIXED_ORDERS):
-    names = [f"feed {n}" for n in range(12)]
-
-    def place():
-        return {"latitude": 48 + rng.random() / 2, "longitude": -3 + rng.random() / 2}
-
-    def traces():
-        return rng.sample(names, rng.randint(0, 3))
-
-    def truck(number):
-        count = rng.randint(most_compartments // 2, most_compartments)
-        volumes = [rng.randint(20_000, 60_000) // count for _ in range(count)]
-        return {
-            "name": f"truck {number}",
-            "max_kg": rng.randint(9_000, 28_000),
-            "trips": rng.randint(1, 4),
-            "pipe_carried": traces(),
-            "compartments": [{"litres": litres, "carried": traces()} for litres in volumes],
-        }
-
-    cooperative = {
-        "mill": place(),
-        "nearby_km": 20,
-        "feeds": [
-            {"name": name, "kg_per_m3": rng.randint(400, 750), "never_after": traces()}
-            for name in names
-        ],
-        "farms": [{"name": f"farm {n}", "location": place()} for n in range(order_count // 2)],
-        "trucks": [truck(n) for n in range(truck_count)],
-    }
-    orders = {}
-    for number in range(order_count):
-        least = rng.randint(300, rng.choice(sizes))
-        farm = rng.choice(cooperative["farms"])["name"]
-        orders[str(number)] = (farm, rng.choice(names), least, least + rng.randint(0, least // 3))
-    return cooperative, orders
-
-
-def plan(cooperative, orders):
-    with open("cooperative.json", "w") as file:
-        json.dump(cooperative, file)
-    with open("orders.csv", "w") as file:
-        print("order,farm,feed,min_kg,max_kg", file=file)
-        for number, order in orders.items():
-            print(number, *order, sep=",", file=file)
-    command = [os.environ["PROGRAM"], "cooperative.json", "orders.csv"]
-    return subprocess.run(command, check=True, stdout=subprocess.PIPE, text=True).stdout
 
 
 def km_between(a, b):
@@ -288,92 +229,3 @@ class Audit:
                 for at, feed in enumerate(feeds)
             }
         return (0,) * len(numbers) in ways
-
-
-def generate_odd(rng, order_count, truck_count):
-    """A day at the edges of what the files allow, with many ties."""
-    cooperative, orders = generate(rng, order_count, truck_count, most_compartments=5)
-    amounts = [1, 2, 3, 1_000, 1_001, 10**9]
-    cooperative["nearby_km"] = rng.choice([0, 1, 2**32 - 1])
-    for farm in cooperative["farms"]:
-        farm["location"] = {
-            "latitude": rng.choice([-90, 0, 48, 90]),
-            "longitude": rng.choice([-180, 0, 179.999, 180]),
-        }
-    for feed in cooperative["feeds"]:
-        feed["kg_per_m3"] = rng.choice(amounts)
-    for truck in cooperative["trucks"]:
-        truck.update(max_kg=rng.choice(amounts), trips=rng.choice([0, 1, 2, 2**32 - 1]))
-        del truck["compartments"][rng.randint(0, 8) :]
-        for compartment in truck["compartments"]:
-            compartment["litres"] = rng.choice(amounts)
-    for number, (farm, feed, _, _) in orders.items():
-        orders[number] = (farm, feed, *sorted(rng.choices(amounts, k=2)))
-    return cooperative, orders
-
-
-def audit_day(seed, **shape):
-    cooperative, orders = generate(random.Random(seed), **shape)
-    started = time.monotonic()
-    output = plan(cooperative, orders)
-    print(f"seed {seed}: planned {len(orders)} orders in {time.monotonic() - started:.1f} s")
-    audit = Audit(cooperative, orders)
-    audit.printout(output)
-    assert audit.delivered
-
-    # Trying every way is too slow on larger trucks.
-    if shape["most_compartments"] <= 7:
-        audit.swaps()
-    return cooperative, orders, output
-
-
-def misprints(output):
-    """Each way to get one number, or one instruction, wrong."""
-    for number in re.finditer(r"\d+", output):
-        yield number.start(), number.end(), str(int(number[0]) + 1)
-    for cleanout in re.finditer(r"CLEAN (OUT|PIPE AT MILL|PIPE)", output):
-        yield cleanout.start(), cleanout.end(), "-"
-    for reason in re.finditer(r"no room.*", output):
-        yield reason.start(), reason.end(), TOO_LARGE
-    for reason in re.finditer(r"too large.*", output):
-        yield reason.start(), reason.end(), NO_ROOM
-
-
-def check_the_audit(cooperative, orders, output):
-    for start, end, wrong in misprints(output):
-        try:
-            Audit(cooperative, orders).printout(output[:start] + wrong + output[end:])
-        except (AssertionError, KeyError):
-            continue
-        raise AssertionError(f"the audit accepts {wrong!r} after {output[:start][-80:]!r}")
-
-
-if __name__ == "__main__":
-    for seed in range(40):
-        day = audit_day(seed, order_count=30, truck_count=3, most_compartments=7)
-        if seed < 3:
-            check_the_audit(*day)
-    for seed in range(40, 60):
-        audit_day(seed, order_count=80, truck_count=6, most_compartments=7)
-    audit_day(60, order_count=400, truck_count=25, most_compartments=6)
-    audit_day(100, order_count=500, truck_count=30, most_compartments=10)
-    audit_day(101, order_count=60, truck_count=2, most_compartments=30)
-    for seed in range(300):
-        day = generate_odd(random.Random(seed), order_count=12, truck_count=seed % 4)
-        audit = Audit(*day)
-        audit.printout(plan(*day))
-        audit.swaps()
-
-    # The largest truck that the files allow, with the densest feed.
-    for seed in range(3):
-        cooperative, orders = generate_odd(random.Random(seed), order_count=4, truck_count=1)
-        largest = [{"litres": 10**9, "carried": []} for _ in range(1000)]
-        cooperative["trucks"][0].update(max_kg=10**9, trips=1, compartments=largest)
-        for feed in cooperative["feeds"]:
-            feed["kg_per_m3"] = 10**9
-        Audit(cooperative, orders).printout(plan(cooperative, orders))
-
-    # The searches run out of steps on these days.
-    audit_day(18, order_count=100, truck_count=4, most_compartments=30)
-    for seed in range(6, 10):
-        audit_day(seed, order_count=80, truck_count=2, most_compartments=20, sizes=SMALL_ORDERS)

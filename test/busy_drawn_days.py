@@ -1,9 +1,9 @@
 #!/usr/bin/env python3
-"""Times busy days of drawn shapes, with their orders listed in each of several ways."""
+"""Audits and times busy days of drawn shapes, with their orders listed in each of several ways."""
 import random
 
-from audit import generate
-from busy_days import audit_timed, largest_first, listed_by, small_orders_day
+from helpers.days import generate, largest_first, listed_by, small_orders_day
+from helpers.timing import audit_timed
 
 LISTINGS = {
     "the largest first": largest_first,

@@ -5,7 +5,7 @@
 import ./cleanouts
 import ./cooperative { Truck }
 import ./orders { Order }
-import ./quantities { capacity_kg, is_fit, room_for }
+import ./quantities { capacity_kg, is_fit, litres_for, room_for }
 
 // Each further compartment doubles the time and the memory.
 pub const most_compartments = 16
@@ -79,7 +79,7 @@ fn Deal.may_finish(self, truck: Truck, orders: [Order]) -> Bool {
 
   for turn, order in orders[@progress.served..] {
     lacking_kg = order.min_kg - if turn == 0 { @progress.room_kg } else { 0 }
-    litres = (lacking_kg * 1000).ceil_div(order.feed.kg_per_m3)
+    litres = litres_for(lacking_kg, order.feed)
     litres_left -= litres
     count_left -= litres.ceil_div(largest)
   }

@@ -6,7 +6,7 @@ import ./cleanouts
 import ./cooperative { Feed, Truck }
 import ./exact_fit
 import ./orders { Order }
-import ./quantities { can_carry, capacity_kg, is_fit, room_for, room_in }
+import ./quantities { can_carry, capacity_kg, is_fit, litres_for, room_for, room_in }
 
 // The number of ways is exponential, so a search stops after this many steps.
 // Looking for any fit gets fewer, since the planner does that for many loads that it never makes.
@@ -284,7 +284,7 @@ fn Search.bound(self, partial: Partial) -> Cost? {
     largest = try @bins.get(partial.decided)
     if largest.room_kg[at] == 0 { return none }
     bins_due += lacking_kg.ceil_div(largest.room_kg[at])
-    litres_due += (lacking_kg * 1000).ceil_div(order.feed.kg_per_m3)
+    litres_due += litres_for(lacking_kg, order.feed)
     if litres_due > largest.litres_onward or partial.decided + bins_due > @bins.size { return none }
     if lacking_kg > largest.clean_kg_onward[at] { cleanouts_due += 1 }
   }

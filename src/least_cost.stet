@@ -85,7 +85,7 @@ fn Need.of(order: Order, at: Int, partial: Partial, bins: [Bin]) -> Need {
     least_kg,
     most_kg,
     least_bins,
-    least_litres: max((least_kg * 1000).ceil_div(order.feed.kg_per_m3), smallest_litres),
+    least_litres: max(litres_for(least_kg, order.feed), smallest_litres),
     most_litres: most_kg * 1000 / order.feed.kg_per_m3,
     room_kg: bins.map(bin => bin.room_kg[at]),
     dirty,

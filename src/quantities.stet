@@ -39,6 +39,13 @@ pub fn capacity_kg(compartment: Compartment, feed: Feed) -> Size {
   compartment.litres * feed.kg_per_m3 / 1000
 }
 
+// The fewest whole litres that hold this much of a feed.
+pub fn litres_for(kg: Int, feed: Feed) -> Int {
+  claim (result - 1) * feed.kg_per_m3 < kg * 1000 <= result * feed.kg_per_m3
+
+  (kg * 1000).ceil_div(feed.kg_per_m3)
+}
+
 // Shares out as much of `kg` as there's room for, in proportion to each one's room.
 pub fn share(kg: Size, rooms: [Size]) -> List<Size> {
   claim result.size == rooms.size

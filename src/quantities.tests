@@ -4,6 +4,11 @@ test "a compartment's capacity is rounded down" {
   expect capacity_kg(Compartment { litres: 1, carried: [] }, feed) == 0
 }
 
+test "the litres for a weight are rounded up" {
+  feed = Feed { name: "pig", kg_per_m3: 615, never_after: [] }
+  expect [0, 1, 615, 1537, 1538].map(kg => litres_for(kg, feed)) == [0, 2, 1000, 2500, 2501]
+}
+
 test "shares are in proportion to the room" {
   expect share(600, [1000, 0, 500]) == [400, 0, 200]
   expect share(10, [7, 7, 7]) == [3, 3, 4]

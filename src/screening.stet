@@ -4,7 +4,7 @@
 import ./cooperative { Truck }
 import ./exact_fit
 import ./orders { Order }
-import ./quantities { capacity_kg, is_fit, room_for }
+import ./quantities { capacity_kg, is_fit, litres_for, room_for }
 
 // The least that some orders need, or the most that a truck has.
 pub data Bulk { kg: Int, litres: Int, compartments: Int }
@@ -12,7 +12,7 @@ pub data Bulk { kg: Int, litres: Int, compartments: Int }
 pub fn needed_by(members: [Int], orders: [Order]) -> Bulk {
   Bulk {
     kg: members.sum(at => orders[at].min_kg),
-    litres: members.sum(at => least_litres(orders[at])),
+    litres: members.sum(at => litres_for(orders[at].min_kg, orders[at].feed)),
     compartments: members.size,
   }
 }
@@ -33,8 +33,6 @@ pub fn Bulk.plus(self, other: Bulk) -> Bulk {
 pub fn Bulk.is_within(self, limit: Bulk) -> Bool {
   @kg <= limit.kg and @litres <= limit.litres and @compartments <= limit.compartments
 }
-
-fn least_litres(order: Order) -> Int { (order.min_kg * 1000).ceil_div(order.feed.kg_per_m3) }
 
 // A fit gives each compartment to a position in `members`. It's only on a truck of more than 16
 // compartments that the answer may be unknown.
@@ -107,7 +105,7 @@ fn Turn.of(owner: Int, order: Order, truck: Truck, by_size: [Int]) -> Turn {
     room_kg[at] = capacity_kg(truck.compartments[position], order.feed)
   }
 
-  Turn { owner, min_kg: order.min_kg, litres: least_litres(order), room_kg }
+  Turn { owner, min_kg: order.min_kg, litres: litres_for(order.min_kg, order.feed), room_kg }
 }
 
 // Serves the orders in `turns`, from the smallest, since it has the fewest choices. It numbers the

@@ -86,7 +86,7 @@ traces, and their orders wait, as "trip not made".
 
 ## How sure it is
 
-**Proved** of every load in a plan (src/load.stet, src/cleanouts.stet and src/touch_up.stet):
+**Proved** of every load in a plan (src/load.stet, src/cleanouts.stet and src/fitting/touch_up.stet):
 - A compartment holds one order, so one feed for one farm, within its volume.
 - The load is within the truck's weight limit.
 - Each delivery is within its agreed range.

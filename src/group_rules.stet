@@ -1,9 +1,9 @@
 // A group of orders that travel together, and the rules that a day's groups have to keep. An order
 // or a truck is known here by its position in the day's list.
+import ./bulk { Bulk }
 import ./cooperative { Farm, Truck }
 import ./orders { Order }
 import ./quantities { can_carry, is_fit }
-import ./screening { Bulk }
 
 // The orders for one trip. `truck` and `members` are positions in the day's trucks and orders, and
 // `owners` is a way to fit them, which gives each compartment to a position in `members`. `needs`

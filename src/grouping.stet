@@ -1,15 +1,16 @@
 // Decides which orders travel together, and on which truck. Orders are placed one at a time, the
 // most urgent first. One that has a place may be moved for a later one, but never left behind.
+import ./bulk { Bulk }
 import ./cleanouts
 import ./cooperative { Cooperative, Farm, Truck }
-import ./fitting
+import ./fitting/branch_and_bound
+import ./fitting/screening
 import ./group_rules {
   Group, are_all_near, can_stand_in, has_no_spare_trip, is_near, is_outranked, keeps_to_trips,
   outranked_in_turn, passes_none_over, passes_none_over_in_turn, placed_before, places_of, trips_of,
 }
 import ./orders { Order }
 import ./quantities { can_carry }
-import ./screening { Bulk }
 
 fn are_nearby(a: Farm, b: Farm, nearby_km: u32) -> Bool {
   claim if result { is_near(a, b, nearby_km) and is_near(b, a, nearby_km) }
@@ -33,7 +34,7 @@ pub fn group(day: Cooperative, orders: [Order]) -> List<Group> {
 
   claim passes_none_over(orders, result)
 
-  limits = day.trucks.map(truck => screening.offered_by(truck))
+  limits = day.trucks.map(truck => bulk.offered_by(truck))
   var board = Board { trucks: day.trucks, limits, orders, nearby_km: day.nearby_km, groups: [] }
   var waiting = List<Int>()
   for order in 0..orders.size {
@@ -254,7 +255,7 @@ fn Board.with_stand_in(self, group: Group, order: Int, other: Int) -> Group {
     prove identical(@orders[members[b]].farm, @orders[group.members[b]].farm)
   }
 
-  Group { ..group, members, needs: screening.needed_by(members, @orders) }
+  Group { ..group, members, needs: bulk.needed_by(members, @orders) }
 }
 
 // `stuck` is what `stuck_orders` returns for this board, or empty. It only saves time.
@@ -374,7 +375,7 @@ fn Board.can_leave(self, order: Int, spare: [SpareTruck]) -> Bool {
 fn Board.may_share(self, truck: Int, members: [Int], order: Int) -> Bool {
   require every each in members + [order] { 0 <= each < @orders.size }
 
-  needed = screening.needed_by(members, @orders).plus(screening.needed_by([order], @orders))
+  needed = bulk.needed_by(members, @orders).plus(bulk.needed_by([order], @orders))
   needed.is_within(@limits[truck])
     and members.all(other => are_nearby(@orders[other].farm, @orders[order].farm, @nearby_km))
     and screening.may_fit(@trucks[truck], members + [order], @orders)
@@ -449,7 +450,7 @@ fn Board.find_swap(self, order: Int) -> Swap? {
   for joined in @groups_near(order, @limits) {
     truck = @groups[joined].truck
     members = @groups[joined].members + [order]
-    needed = screening.needed_by(members, @orders)
+    needed = bulk.needed_by(members, @orders)
     for partner in partners {
       other = @groups[partner]
 
@@ -479,7 +480,7 @@ fn Board.groups_near(self, order: Int, other_limits: [Bulk]) -> List<Int> {
   }
 
   farm = @orders[order].farm
-  added = screening.needed_by([order], @orders)
+  added = bulk.needed_by([order], @orders)
   var near = List<(Int, Int)>()
   for at, each in @groups {
     invariant every found in near {
@@ -543,16 +544,16 @@ fn Board.fit(self, truck: Int, members: [Int]) -> Group? {
 
   // An order that's alone needs no search, and so no screening.
   owners = try if members is [order] {
-    fitting.any_fit(@trucks[truck], @orders[order..order + 1])
+    branch_and_bound.any_fit(@trucks[truck], @orders[order..order + 1])
   } else {
     match screening.screen(@trucks[truck], members, @orders) {
       :ruled_out => none
       :fits(found) => found
-      :unknown => fitting.any_fit(@trucks[truck], members.map(at => @orders[at]))
+      :unknown => branch_and_bound.any_fit(@trucks[truck], members.map(at => @orders[at]))
     }
   }
 
-  Group { truck, members: copy members, owners, needs: screening.needed_by(members, @orders) }
+  Group { truck, members: copy members, owners, needs: bulk.needed_by(members, @orders) }
 }
 
 // Of the trucks with a trip to spare, prefers the one that's least likely to need cleaning, then

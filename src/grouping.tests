@@ -256,7 +256,7 @@ test "knowing which orders are stuck never changes where an order goes" {
     order_of(Kind.all[rng.below(4)], kg, kg, rng.below(25))
   })
 
-  limits = trucks.map(truck => screening.offered_by(truck))
+  limits = trucks.map(truck => bulk.offered_by(truck))
   var board = Board { trucks, limits, orders, nearby_km: 10, groups: [] }
   for order in 0..orders.size {
     var quick = copy board

@@ -2,7 +2,8 @@
 part proofs/plan
 
 import ./cooperative { Amount, Cooperative, Truck }
-import ./fitting
+import ./fitting/branch_and_bound
+import ./fitting/touch_up
 import ./group_rules {
   Group, are_all_near, can_stand_in, has_no_spare_trip, is_near, is_outranked, passes_none_over,
   placed_before, places_of, trips_able, trips_of,
@@ -12,7 +13,6 @@ import ./load { Load, is_topped_up }
 import ./location { Location }
 import ./orders { Order }
 import ./quantities { can_carry, has_same_room, is_fit, keeps_fit, renumbers_fit, reorders }
-import ./touch_up
 import ./unloading
 
 pub type Reason = too_large | no_room | not_made
@@ -208,9 +208,9 @@ fn load_trip(mill: Location, truck: Truck, orders: [Order], known_fit: [Int?]) -
   claim is_permutation(orders_on(result), orders)
 
   route = unloading.best_route(mill, truck.pipe_carried, orders)
-  load = load_as(truck, orders, route, fitting.best_fit(truck, orders, known_fit))
-  fuller =
-    fitting.fuller_fit(truck, orders, load.compartments_cleaned(), load.kg()) else return load
+  load = load_as(truck, orders, route, branch_and_bound.best_fit(truck, orders, known_fit))
+  fuller = branch_and_bound.fuller_fit(truck, orders, load.compartments_cleaned(), load.kg())
+    else return load
   load_as(truck, orders, route, fuller)
 }
 
@@ -247,7 +247,8 @@ fn left_waiting(trucks: [Truck], groups: [Group], orders: [Order]) -> List<Waiti
     prove groups.any(group => group.members.has(at)) == (places_of(at, groups) > 0)
 
     if groups.any(group => group.members.has(at)) { continue }
-    fits_alone = trucks.any(truck => fitting.any_fit(truck, orders[at..at + 1]) is not none)
+    fits_alone =
+      trucks.any(truck => branch_and_bound.any_fit(truck, orders[at..at + 1]) is not none)
     waiting.push(Waiting { order, reason: if fits_alone { :no_room } else { :too_large } })
   }
 

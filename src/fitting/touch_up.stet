@@ -1,9 +1,9 @@
 // Mends what the search for compartments can miss when it runs out of steps: a cleanout that isn't
 // needed, or clean room that's left empty. A load that was searched in full is left as it is.
-import ./cleanouts
-import ./cooperative { Truck }
-import ./load { Delivery, Load, is_in, is_topped_up }
-import ./quantities { capacity_kg, is_fit, room_for, room_in }
+import ../cleanouts
+import ../cooperative { Truck }
+import ../load { Delivery, Load, is_in, is_topped_up }
+import ../quantities { capacity_kg, is_fit, room_for, room_in }
 
 // A compartment is cleaned only if its order's minimum wouldn't fit without it.
 pub spec fn cleans_only_for_minimums(load: Load) -> Bool {

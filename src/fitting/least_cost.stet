@@ -1,7 +1,7 @@
 // Works out the least cost of finishing a partial answer, with no limit on steps. It serves the
 // orders one after another. Of all the ways to share a set of bins among the orders so far, only
 // the best matters to the rest. A set is an Int here, with a bit for each bin that's undecided.
-part of fitting
+part of branch_and_bound
 
 // What the orders so far have cost and gained.
 data Tally { cleanouts: Int, kg: Int }

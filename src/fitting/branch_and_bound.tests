@@ -1,6 +1,6 @@
 import random
-import ./load { Load }
-import ./samples { Kind, order_of, truck_of }
+import ../load { Load }
+import ../samples { Kind, order_of, truck_of }
 
 fn fit(truck: Truck, orders: List<Order>) -> List<Int?>? {
   best_fit(truck, orders, try any_fit(truck, orders))

@@ -1,5 +1,5 @@
 import random
-import ./samples { Kind, order_of, truck_of }
+import ../samples { Kind, order_of, truck_of }
 
 fn may_fit_all(truck: Truck, orders: [Order]) -> Bool {
   may_fit(truck, List.filled_by(orders.size, at => at), orders)

@@ -2,10 +2,10 @@
 // cleanouts. It serves the orders one after another, each up to its minimum. Of all the ways to use
 // a set of compartments with as many cleanouts, only the one that gets furthest matters. So it
 // tries each of those once, and misses nothing.
-import ./cleanouts
-import ./cooperative { Truck }
-import ./orders { Order }
-import ./quantities { capacity_kg, is_fit, litres_for, room_for }
+import ../cleanouts
+import ../cooperative { Truck }
+import ../orders { Order }
+import ../quantities { capacity_kg, is_fit, litres_for, room_for }
 
 // Each further compartment doubles the time and the memory.
 pub const most_compartments = 16

@@ -1,6 +1,6 @@
 import random
-import ./orders { Order }
-import ./samples { Kind, order_of, truck_of }
+import ../orders { Order }
+import ../samples { Kind, order_of, truck_of }
 
 fn improved(truck: Truck, orders: List<Order>, owners: List<Int?>) -> List<List<Size>> {
   load = Load.of(truck, orders, owners) else panic("the test's load should fit")

@@ -2,11 +2,11 @@
 // each compartment: a position in `orders`, or none if it stays empty.
 part least_cost
 
-import ./cleanouts
-import ./cooperative { Feed, Truck }
+import ../cleanouts
+import ../cooperative { Feed, Truck }
+import ../orders { Order }
+import ../quantities { can_carry, capacity_kg, is_fit, litres_for, room_for, room_in }
 import ./exact_fit
-import ./orders { Order }
-import ./quantities { can_carry, capacity_kg, is_fit, litres_for, room_for, room_in }
 
 // The number of ways is exponential, so a search stops after this many steps.
 // Looking for any fit gets fewer, since the planner does that for many loads that it never makes.

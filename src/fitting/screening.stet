@@ -1,38 +1,11 @@
 // Says quickly whether a truck can carry a load. On a busy day the planner asks about very many
 // that it never makes, and the searches in fitting.stet are slowest when a fit is tight or there's
 // none. `members` are positions in `orders`.
-import ./cooperative { Truck }
+import ../bulk
+import ../cooperative { Truck }
+import ../orders { Order }
+import ../quantities { capacity_kg, is_fit, litres_for, room_for }
 import ./exact_fit
-import ./orders { Order }
-import ./quantities { capacity_kg, is_fit, litres_for, room_for }
-
-// The least that some orders need, or the most that a truck has.
-pub data Bulk { kg: Int, litres: Int, compartments: Int }
-
-pub fn needed_by(members: [Int], orders: [Order]) -> Bulk {
-  Bulk {
-    kg: members.sum(at => orders[at].min_kg),
-    litres: members.sum(at => litres_for(orders[at].min_kg, orders[at].feed)),
-    compartments: members.size,
-  }
-}
-
-pub fn offered_by(truck: Truck) -> Bulk {
-  litres = truck.compartments.sum(compartment => compartment.litres)
-  Bulk { kg: truck.max_kg, litres, compartments: truck.compartments.size }
-}
-
-pub fn Bulk.plus(self, other: Bulk) -> Bulk {
-  Bulk {
-    kg: @kg + other.kg,
-    litres: @litres + other.litres,
-    compartments: @compartments + other.compartments,
-  }
-}
-
-pub fn Bulk.is_within(self, limit: Bulk) -> Bool {
-  @kg <= limit.kg and @litres <= limit.litres and @compartments <= limit.compartments
-}
 
 // A fit gives each compartment to a position in `members`. It's only on a truck of more than 16
 // compartments that the answer may be unknown.
@@ -48,14 +21,14 @@ pub fn screen(truck: Truck, members: [Int], orders: [Order]) -> Verdict {
   proved require every at in members { 0 <= at < orders.size }
   claim if result is :fits(owners) { is_fit(truck, members.map(at => orders[at]), owners) }
 
-  needed = needed_by(members, orders)
-  offered = offered_by(truck)
+  needed = bulk.needed_by(members, orders)
+  offered = bulk.offered_by(truck)
   if not needed.is_within(offered) { return :ruled_out }
   count = truck.compartments.size
   if count > exact_fit.most_compartments { return :unknown }
 
   by_size = List.filled_by(count, at => at).sorted_by(at => truck.compartments[at].litres)
-  var search = Search {
+  var screening = Screening {
     litres: by_size.map(at => Int(truck.compartments[at].litres)),
     turns: List
       .filled_by(members.size, owner => Turn.of(owner, orders[members[owner]], truck, by_size))
@@ -65,10 +38,13 @@ pub fn screen(truck: Truck, members: [Int], orders: [Order]) -> Verdict {
   }
 
   all = Free { bits: u32((1 << count) - 1), litres: offered.litres - needed.litres }
-  if not search.serves_from(0, all) { return :ruled_out }
+  if not screening.serves_from(0, all) { return :ruled_out }
   var owners = List<Int?>.filled(count, none)
-  for (at, owner) in search.given { owners[by_size[at]] = owner }
-  if not has_every_minimum(truck, members, orders, owners) { panic("the search finds only fits") }
+  for (at, owner) in screening.given { owners[by_size[at]] = owner }
+  if not has_every_minimum(truck, members, orders, owners) {
+    panic("the screening finds only fits")
+  }
+
   :fits(owners)
 }
 
@@ -111,14 +87,14 @@ fn Turn.of(owner: Int, order: Order, truck: Truck, by_size: [Int]) -> Turn {
 // Serves the orders in `turns`, from the smallest, since it has the fewest choices. It numbers the
 // compartments from the smallest too. `tried` has each turn and `Free.bits` so far. Once a fit is
 // found, `given` has each compartment that's in use, with its owner.
-type Search { litres: List<Int>, turns: List<Turn>, tried: Set<Int>, given: List<(Int, Int)> }
+type Screening { litres: List<Int>, turns: List<Turn>, tried: Set<Int>, given: List<(Int, Int)> }
 
 // The compartments that no order has, with a bit for each. `litres` is their volume, less what the
 // orders whose turn hasn't come will need.
 data Free { bits: u32, litres: Int }
 
 // Whether the free compartments can carry the order at `turn`, and all those after it.
-fn Search.serves_from(edit self, turn: Int, free: Free) -> Bool {
+fn Screening.serves_from(edit self, turn: Int, free: Free) -> Bool {
   if turn == @turns.size { return true }
   if not @has_enough(turn, free.bits) { return false }
   if not @tried.add((turn << exact_fit.most_compartments) + free.bits) { return false }
@@ -128,7 +104,7 @@ fn Search.serves_from(edit self, turn: Int, free: Free) -> Bool {
 
 // Whether there are enough free compartments, if each order from `turn` on could have the largest.
 // Where they're nearly alike, it's mostly their number that runs out, and not their volume.
-fn Search.has_enough(self, turn: Int, bits: u32) -> Bool {
+fn Screening.has_enough(self, turn: Int, bits: u32) -> Bool {
   var left = Int(bits.count_ones())
   for order in @turns[turn..] {
     var lacking_kg = order.min_kg, others = bits
@@ -146,7 +122,7 @@ fn Search.has_enough(self, turn: Int, bits: u32) -> Bool {
 
 // Like `serves_from`, for an order that still lacks some room. It takes its compartments from the
 // largest down, so only the free ones in `choices` are left to it.
-fn Search.completes(edit self, turn: Int, lacking_kg: Int, choices: u32, free: Free) -> Bool {
+fn Screening.completes(edit self, turn: Int, lacking_kg: Int, choices: u32, free: Free) -> Bool {
   var reach_kg = 0, left = choices
   while left != 0 {
     at = left.trailing_zeros()

@@ -3,8 +3,7 @@
 import ./bulk { Bulk }
 import ./cleanouts
 import ./cooperative { Cooperative, Farm, Truck }
-import ./fitting/branch_and_bound
-import ./fitting/screening
+import ./fitting
 import ./group_rules {
   Group, are_all_near, can_stand_in, has_no_spare_trip, is_near, is_outranked, keeps_to_trips,
   outranked_in_turn, passes_none_over, passes_none_over_in_turn, placed_before, places_of, trips_of,
@@ -378,7 +377,7 @@ fn Board.may_share(self, truck: Int, members: [Int], order: Int) -> Bool {
   needed = bulk.needed_by(members, @orders).plus(bulk.needed_by([order], @orders))
   needed.is_within(@limits[truck])
     and members.all(other => are_nearby(@orders[other].farm, @orders[order].farm, @nearby_km))
-    and screening.may_fit(@trucks[truck], members + [order], @orders)
+    and fitting.may_fit(@trucks[truck], members + [order], @orders)
 }
 
 // Gives an order the trip of a group whose orders can all be placed again. Without this, small
@@ -458,8 +457,8 @@ fn Board.find_swap(self, order: Int) -> Swap? {
       may_swap = other.truck != truck
         and needed.is_within(@limits[other.truck])
         and other.needs.is_within(@limits[truck])
-        and screening.may_fit(@trucks[truck], other.members, @orders)
-        and screening.may_fit(@trucks[other.truck], members, @orders)
+        and fitting.may_fit(@trucks[truck], other.members, @orders)
+        and fitting.may_fit(@trucks[other.truck], members, @orders)
       if not may_swap { continue }
       moved = @fit(truck, other.members) else continue
       larger = @fit(other.truck, members) else continue
@@ -542,17 +541,7 @@ fn Board.fit(self, truck: Int, members: [Int]) -> Group? {
     (result is not none) == can_carry(@trucks[truck], @orders[members[0]])
   }
 
-  // An order that's alone needs no search, and so no screening.
-  owners = try if members is [order] {
-    branch_and_bound.any_fit(@trucks[truck], @orders[order..order + 1])
-  } else {
-    match screening.screen(@trucks[truck], members, @orders) {
-      :ruled_out => none
-      :fits(found) => found
-      :unknown => branch_and_bound.any_fit(@trucks[truck], members.map(at => @orders[at]))
-    }
-  }
-
+  owners = try fitting.find(@trucks[truck], members, @orders)
   Group { truck, members: copy members, owners, needs: bulk.needed_by(members, @orders) }
 }
 

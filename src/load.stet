@@ -202,6 +202,8 @@ spec fn Delivery.is_rounded_from(self, planned: Delivery, step_kg: Amount) -> Bo
     }
 }
 
+pub spec fn orders_on(load: Load) -> [Order] { load.deliveries.map(delivery => delivery.order) }
+
 pub fn Load.orders(self) -> List<Order> { @deliveries.map(delivery => delivery.order) }
 pub fn Load.kg(self) -> Int { @deliveries.sum(delivery => delivery.kg()) }
 

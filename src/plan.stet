@@ -2,17 +2,16 @@
 part proofs/plan
 
 import ./cooperative { Amount, Cooperative, Truck }
-import ./fitting/branch_and_bound
-import ./fitting/touch_up
+import ./fitting { is_thrifty }
 import ./group_rules {
   Group, are_all_near, can_stand_in, has_no_spare_trip, is_near, is_outranked, passes_none_over,
   placed_before, places_of, trips_able, trips_of,
 }
 import ./grouping
-import ./load { Load, is_topped_up }
+import ./load { Load, orders_on }
 import ./location { Location }
 import ./orders { Order }
-import ./quantities { can_carry, has_same_room, is_fit, keeps_fit, renumbers_fit, reorders }
+import ./quantities { can_carry, has_same_room, is_fit, keeps_fit }
 import ./unloading
 
 pub type Reason = too_large | no_room | not_made
@@ -116,8 +115,6 @@ pub spec fn Plan.times_loaded(self, order: Order) -> Int {
   @rounds.sum(round => round.sum(load => orders_on(load).count_of(order)))
 }
 
-pub spec fn orders_on(load: Load) -> [Order] { load.deliveries.map(delivery => delivery.order) }
-
 // The orders that are loaded or waiting are exactly these.
 pub spec fn Plan.has_each_once(self, orders: [Order]) -> Bool {
   every order: Order {
@@ -166,12 +163,6 @@ pub spec fn is_round_of(truck: Truck, loads: [Load]) -> Bool {
     and every at in 1..loads.size { loads[at - 1].leaves(loads[at].truck) }
 }
 
-spec fn is_thrifty(load: Load) -> Bool {
-  is_topped_up(load.truck, load.deliveries)
-    and touch_up.cleans_only_for_minimums(load)
-    and touch_up.carries_all_that_fits(load)
-}
-
 // The load has just the group's orders.
 spec fn carries(load: Load, group: Group, orders: [Order]) -> Bool {
   (every at in group.members { 0 <= at < orders.size })
@@ -208,31 +199,7 @@ fn load_trip(mill: Location, truck: Truck, orders: [Order], known_fit: [Int?]) -
   claim is_permutation(orders_on(result), orders)
 
   route = unloading.best_route(mill, truck.pipe_carried, orders)
-  load = load_as(truck, orders, route, branch_and_bound.best_fit(truck, orders, known_fit))
-  fuller = branch_and_bound.fuller_fit(truck, orders, load.compartments_cleaned(), load.kg())
-    else return load
-  load_as(truck, orders, route, fuller)
-}
-
-fn load_as(truck: Truck, orders: [Order], route: [Int], owners: [Int?]) -> Load {
-  proved require is_fit(truck, orders, owners)
-  proved require is_permutation(route, range_list(0, orders.size))
-  claim result.truck == truck and is_thrifty(result)
-  claim is_permutation(orders_on(result), orders)
-
-  // A load numbers its orders by when they're unloaded.
-  owners_in_turn = owners.map(owner => route.find(try owner))
-  in_turn = route.map(at => orders[at])
-
-  // Load.of refuses only what isn't a fit, so this can't panic.
-  prove is_fit(truck, in_turn, owners_in_turn) by {
-    renumbers_fit(truck, orders, owners, route, owners_in_turn)
-  }
-
-  prove is_permutation(in_turn, orders) by { reorders(orders, route) }
-  load = Load.of(truck, in_turn, owners_in_turn) else panic("a group fits its truck")
-  prove identical(load.orders(), in_turn)
-  touch_up.improve(load)
+  fitting.best_load(truck, orders, route, known_fit)
 }
 
 fn left_waiting(trucks: [Truck], groups: [Group], orders: [Order]) -> List<Waiting> {
@@ -247,8 +214,7 @@ fn left_waiting(trucks: [Truck], groups: [Group], orders: [Order]) -> List<Waiti
     prove groups.any(group => group.members.has(at)) == (places_of(at, groups) > 0)
 
     if groups.any(group => group.members.has(at)) { continue }
-    fits_alone =
-      trucks.any(truck => branch_and_bound.any_fit(truck, orders[at..at + 1]) is not none)
+    fits_alone = trucks.any(truck => fitting.find(truck, [at], orders) is not none)
     waiting.push(Waiting { order, reason: if fits_alone { :no_room } else { :too_large } })
   }
 

@@ -1,8 +1,9 @@
 // The trips that were really made, and what's left of a plan without the others.
 import json
 import ./cooperative { InvalidOption, Truck }
+import ./load { orders_on }
 import ./orders { Order, Turns }
-import ./plan { Plan, Waiting, orders_in, orders_on }
+import ./plan { Plan, Waiting, orders_in }
 
 // How many of its planned loads each truck made. An option is TRUCK=COUNT, and a truck that none
 // of them names made all of its loads.

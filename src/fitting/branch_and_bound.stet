@@ -1,31 +1,27 @@
-// Searches for which order gets each compartment, by branch and bound. An answer has an owner for
-// each compartment: a position in `orders`, or none if it stays empty.
-part least_cost
+// Gives out the compartments one at a time, from the largest, and drops each branch that can't beat
+// what it has found. It works on any truck, but may run out of steps before it has tried them all.
+part fuller_fit
 
 import ../cleanouts
 import ../cooperative { Feed, Truck }
 import ../orders { Order }
-import ../quantities { can_carry, capacity_kg, is_fit, litres_for, room_for, room_in }
+import ../quantities { capacity_kg, is_fit, litres_for, room_for, room_in }
 import ./exact_fit
 
 // The number of ways is exponential, so a search stops after this many steps.
-// Looking for any fit gets fewer, since the planner does that for many loads that it never makes.
-const steps_for_any_fit = 20_000
-const steps_for_best_fit = 200_000
+// A first fit gets fewer, since the planner does that for many loads that it never makes.
+const steps_for_first_fit = 20_000
+const steps_to_improve = 200_000
 
-// Finds a way to carry every order's minimum, whatever cleanouts it takes.
-pub fn any_fit(truck: Truck, orders: [Order]) -> List<Int?>? {
+// The first way that it finds to carry every order's minimum, whatever cleanouts that takes. None
+// may only mean that it ran out of steps.
+pub fn first_fit(truck: Truck, orders: [Order]) -> List<Int?>? {
+  proved require orders.sum(order => order.min_kg) <= truck.max_kg
   claim if result is some(owners) { is_fit(truck, orders, owners) }
-
-  // The limit on steps never turns away an order that's alone.
-  claim if orders.size == 1 { (result is not none) == can_carry(truck, orders[0]) }
-
-  if orders.sum(order => order.min_kg) > truck.max_kg { return none }
-  if orders is [order] { return fit_alone(truck, order) }
 
   search = Search.new(truck, orders, counts_cleanouts: false)
   var stack: List<Partial> = [search.start()]
-  for _ in 0..steps_for_any_fit + search.bins.size {
+  for _ in 0..steps_for_first_fit + search.bins.size {
     invariant every each in stack { search.is_consistent(each) }
 
     partial = try stack.pop()
@@ -34,68 +30,13 @@ pub fn any_fit(truck: Truck, orders: [Order]) -> List<Int?>? {
     stack.append(search.branches(partial))
   }
 
-  // Running out of steps doesn't show that there's no fit.
-  if truck.compartments.size > exact_fit.most_compartments { return none }
-  exact_fit.find(truck, orders)
+  none
 }
 
-// One order needs no search, since it can have every compartment.
-fn fit_alone(truck: Truck, order: Order) -> List<Int?>? {
-  claim (result is not none)
-    == (order.min_kg
-      <= range_list(0, truck.compartments.size).sum(at => room_in(truck, at, order.feed)))
-  claim if result is some(owners) {
-    owners.size == truck.compartments.size
-      and order.min_kg <= room_for(0, order.feed, truck, owners)
-  }
+pub data Improved { owners: List<Int?>, cleanouts: Int }
 
-  room_kg = truck.compartments.sum(compartment => capacity_kg(compartment, order.feed))
-  if room_kg < order.min_kg { return none }
-  List<Int?>.filled(truck.compartments.size, 0)
-}
-
-// Improves on a known fit: the fewest cleanouts, then the most feed, then the fewest compartments.
-pub fn best_fit(truck: Truck, orders: [Order], known: [Int?]) -> List<Int?> {
-  proved require is_fit(truck, orders, known)
-  claim is_fit(truck, orders, result)
-
-  // Of equals, the first fit stays, so it mustn't depend on how the planner came by the known one.
-  best = improve(truck, orders, any_fit(truck, orders) else copy known)
-  if best.cleanouts == 0 or truck.compartments.size > exact_fit.most_compartments {
-    return best.owners
-  }
-
-  // The search may have run out of steps before it came to the fewest cleanouts.
-  cleaner = exact_fit.find(truck, orders, max_cleanouts: best.cleanouts - 1) else return best.owners
-  improve(truck, orders, cleaner).owners
-}
-
-// Settles what `best_fit` may leave open, on a truck of up to 16 compartments: whether a fit with
-// the fewest cleanouts, which are `cleaned`, carries more than `kg`. If so, it returns the one that
-// the search would find with no limit on its steps.
-pub fn fuller_fit(truck: Truck, orders: [Order], cleaned: Int, kg: Int) -> List<Int?>? {
-  proved require orders.sum(order => order.min_kg) <= truck.max_kg
-  claim if result is some(owners) { is_fit(truck, orders, owners) }
-
-  count = truck.compartments.size
-  if count > exact_fit.most_compartments { return none }
-  if kg == min(truck.max_kg, orders.sum(order => order.max_kg)) { return none }
-
-  search = Search.new(truck, orders, counts_cleanouts: true)
-  limit = Cost { cleanouts: cleaned, unused_kg: truck.max_kg - kg - 1, compartments: count }
-  var partial = search.start()
-  least = try search.least_cost(partial, limit)
-  while partial.decided < count {
-    branches = search.branches(partial)
-    partial = branches.last_where(branch => search.least_cost(branch, least) is not none)
-      else panic("one of the branches has the least cost")
-  }
-
-  if search.bound(partial) is none { panic("the least cost is that of a fit") }
-  partial.owners
-}
-
-fn improve(truck: Truck, orders: [Order], known: [Int?]) -> Partial {
+// Looks for a fit with a lower Cost than a known one. Of equals, the one that it had first stays.
+pub fn improve(truck: Truck, orders: [Order], known: [Int?]) -> Improved {
   proved require is_fit(truck, orders, known)
   claim is_fit(truck, orders, result.owners)
 
@@ -118,7 +59,7 @@ fn improve(truck: Truck, orders: [Order], known: [Int?]) -> Partial {
   var best_cost = search.bound(best) else panic("the known fit carries every minimum")
 
   var stack: List<Partial> = [search.start()]
-  for _ in 0..steps_for_best_fit {
+  for _ in 0..steps_to_improve {
     invariant every each in stack { search.is_consistent(each) }
     invariant is_fit(truck, orders, best.owners)
 
@@ -133,7 +74,7 @@ fn improve(truck: Truck, orders: [Order], known: [Int?]) -> Partial {
     }
   }
 
-  best
+  Improved { owners: best.owners, cleanouts: best.cleanouts }
 }
 
 // Compared field by field, and less is better.

@@ -1,13 +1,14 @@
-// Settles what the search in fitting.stet may leave open: whether orders fit, and with how few
-// cleanouts. It serves the orders one after another, each up to its minimum. Of all the ways to use
-// a set of compartments with as many cleanouts, only the one that gets furthest matters. So it
-// tries each of those once, and misses nothing.
+// Finds a fit on a small truck, with the fewest cleanouts if that's asked for. It serves the orders
+// one after another, each up to its minimum. Of all the ways to use a set of compartments with as
+// many cleanouts, only the one that gets furthest matters. So it tries each of those once, and
+// misses nothing.
 import ../cleanouts
 import ../cooperative { Truck }
 import ../orders { Order }
 import ../quantities { capacity_kg, is_fit, litres_for, room_for }
 
-// Each further compartment doubles the time and the memory.
+// The most that a small truck has. Each further one would double the time and the memory of the
+// searches that miss nothing.
 pub const most_compartments = 16
 
 // The first `served` orders have room for their minimums, and the next has `room_kg` so far.

@@ -1,32 +1,20 @@
-// Says quickly whether a truck can carry a load. On a busy day the planner asks about very many
-// that it never makes, and the searches in fitting.stet are slowest when a fit is tight or there's
-// none. `members` are positions in `orders`.
-import ../bulk
+// Finds a fit on a small truck, or shows that there's none. It ignores cleanouts and maximums,
+// which makes it quick even when a fit is tight or there's none, where the other searches are
+// slowest.
 import ../cooperative { Truck }
 import ../orders { Order }
 import ../quantities { capacity_kg, is_fit, litres_for, room_for }
 import ./exact_fit
 
-// A fit gives each compartment to a position in `members`. It's only on a truck of more than 16
-// compartments that the answer may be unknown.
-pub type Verdict = ruled_out | fits(List<Int?>) | unknown
-
-pub fn may_fit(truck: Truck, members: [Int], orders: [Order]) -> Bool {
+// `members` are positions in `orders`, and the fit gives each compartment to a position in
+// `members`.
+pub fn find(truck: Truck, members: [Int], orders: [Order]) -> List<Int?>? {
+  proved require truck.compartments.size <= exact_fit.most_compartments
   proved require every at in members { 0 <= at < orders.size }
+  proved require members.sum(at => orders[at].min_kg) <= truck.max_kg
+  claim if result is some(owners) { is_fit(truck, members.map(at => orders[at]), owners) }
 
-  screen(truck, members, orders) is not :ruled_out
-}
-
-pub fn screen(truck: Truck, members: [Int], orders: [Order]) -> Verdict {
-  proved require every at in members { 0 <= at < orders.size }
-  claim if result is :fits(owners) { is_fit(truck, members.map(at => orders[at]), owners) }
-
-  needed = bulk.needed_by(members, orders)
-  offered = bulk.offered_by(truck)
-  if not needed.is_within(offered) { return :ruled_out }
   count = truck.compartments.size
-  if count > exact_fit.most_compartments { return :unknown }
-
   by_size = List.filled_by(count, at => at).sorted_by(at => truck.compartments[at].litres)
   var screening = Screening {
     litres: by_size.map(at => Int(truck.compartments[at].litres)),
@@ -37,15 +25,16 @@ pub fn screen(truck: Truck, members: [Int], orders: [Order]) -> Verdict {
     given: [],
   }
 
-  all = Free { bits: u32((1 << count) - 1), litres: offered.litres - needed.litres }
-  if not screening.serves_from(0, all) { return :ruled_out }
+  spare_litres = screening.litres.sum() - screening.turns.sum(turn => turn.litres)
+  all = Free { bits: u32((1 << count) - 1), litres: spare_litres }
+  if not screening.serves_from(0, all) { return none }
   var owners = List<Int?>.filled(count, none)
   for (at, owner) in screening.given { owners[by_size[at]] = owner }
   if not has_every_minimum(truck, members, orders, owners) {
     panic("the screening finds only fits")
   }
 
-  :fits(owners)
+  owners
 }
 
 fn has_every_minimum(truck: Truck, members: [Int], orders: [Order], owners: [Int?]) -> Bool {

@@ -1,4 +1,5 @@
 import random
+import ../fitting { may_fit }
 import ../samples { Kind, order_of, truck_of }
 
 fn may_fit_all(truck: Truck, orders: [Order]) -> Bool {

@@ -1,5 +1,5 @@
-// Mends what the search for compartments can miss when it runs out of steps: a cleanout that isn't
-// needed, or clean room that's left empty. A load that was searched in full is left as it is.
+// Mends what branch and bound can miss when it runs out of steps: a cleanout that isn't needed, or
+// clean room that's left empty. A load that was searched in full is left as it is.
 import ../cleanouts
 import ../cooperative { Truck }
 import ../load { Delivery, Load, is_in, is_topped_up }

@@ -1,9 +1,9 @@
 import random
-import ../load { Load }
-import ../samples { Kind, order_of, truck_of }
+import ./fitting/branch_and_bound { fuller_fit }
+import ./samples { Kind, order_of, truck_of }
 
 fn fit(truck: Truck, orders: List<Order>) -> List<Int?>? {
-  best_fit(truck, orders, try any_fit(truck, orders))
+  cleanest_fit(truck, orders, try any_fit(truck, orders))
 }
 
 test "the largest order doesn't always get the largest compartment" {
@@ -66,6 +66,7 @@ test "the search does as well as trying every way" {
 
   least = least_cost_of_all_ways(truck, orders, [])
   if orders.sum(order => order.min_kg) <= truck.max_kg {
+    expect (branch_and_bound.first_fit(truck, orders) is none) == (least is none)
     expect (exact_fit.find(truck, orders) is none) == (least is none)
     for limit in 0..=truck.compartments.size {
       match exact_fit.find(truck, orders, max_cleanouts: limit) {
@@ -86,6 +87,6 @@ test "the search does as well as trying every way" {
     fuller = fuller_fit(truck, orders, cleaned, rng.below(-minus_kg)) else panic("there's more")
     expect cost_of(truck, orders, fuller) == least
     known = any_fit(truck, orders) else panic("there's a fit")
-    expect fuller == best_fit(truck, orders, known) or cost_of(truck, orders, known) == least
+    expect fuller == cleanest_fit(truck, orders, known) or cost_of(truck, orders, known) == least
   }
 }

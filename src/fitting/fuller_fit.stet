@@ -1,7 +1,32 @@
-// Works out the least cost of finishing a partial answer, with no limit on steps. It serves the
-// orders one after another. Of all the ways to share a set of bins among the orders so far, only
-// the best matters to the rest. A set is an Int here, with a bit for each bin that's undecided.
+// Settles the most feed that a small truck can carry, with no limit on steps. To work out the least
+// cost of finishing a partial answer, it serves the orders one after another. Of all the ways to
+// share a set of bins among the orders so far, only the best matters to the rest. A set is an Int
+// here, with a bit for each bin that's undecided.
 part of branch_and_bound
+
+// Whether a fit with the fewest cleanouts, which are `cleaned`, carries more than `kg`. If so, it
+// returns the one that `improve` would find with no limit on its steps.
+pub fn fuller_fit(truck: Truck, orders: [Order], cleaned: Int, kg: Int) -> List<Int?>? {
+  proved require truck.compartments.size <= exact_fit.most_compartments
+  proved require orders.sum(order => order.min_kg) <= truck.max_kg
+  claim if result is some(owners) { is_fit(truck, orders, owners) }
+
+  if kg == min(truck.max_kg, orders.sum(order => order.max_kg)) { return none }
+
+  count = truck.compartments.size
+  search = Search.new(truck, orders, counts_cleanouts: true)
+  limit = Cost { cleanouts: cleaned, unused_kg: truck.max_kg - kg - 1, compartments: count }
+  var partial = search.start()
+  least = try search.least_cost(partial, limit)
+  while partial.decided < count {
+    branches = search.branches(partial)
+    partial = branches.last_where(branch => search.least_cost(branch, least) is not none)
+      else panic("one of the branches has the least cost")
+  }
+
+  if search.bound(partial) is none { panic("the least cost is that of a fit") }
+  partial.owners
+}
 
 // What the orders so far have cost and gained.
 data Tally { cleanouts: Int, kg: Int }

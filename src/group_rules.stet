@@ -8,7 +8,23 @@ import ./quantities { can_carry, is_fit }
 // The orders for one trip. `truck` and `members` are positions in the day's trucks and orders, and
 // `owners` is a way to fit them, which gives each compartment to a position in `members`. `needs`
 // is what they add up to, kept because the planner looks at it so often.
-pub data Group { truck: Int, members: List<Int>, owners: List<Int?>, needs: Bulk }
+pub type Group {
+  pub readonly truck: Int,
+  pub readonly members: List<Int>,
+  pub readonly owners: List<Int?>,
+  pub readonly needs: Bulk,
+}
+
+// This is the only way to make a group, and none is ever changed, so `needs` can't go stale.
+pub fn Group.new(
+  truck: Int,
+  take members: List<Int>,
+  take owners: List<Int?>,
+  orders: [Order],
+) -> Group {
+  needs = bulk.needed_by(members, orders)
+  Group { truck, members, owners, needs }
+}
 
 pub fn Group.orders(self, all: [Order]) -> List<Order> { @members.map(at => all[at]) }
 

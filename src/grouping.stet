@@ -254,7 +254,7 @@ fn Board.with_stand_in(self, group: Group, order: Int, other: Int) -> Group {
     prove identical(@orders[members[b]].farm, @orders[group.members[b]].farm)
   }
 
-  Group { ..group, members, needs: bulk.needed_by(members, @orders) }
+  Group(group.truck, members, group.owners, @orders)
 }
 
 // `stuck` is what `stuck_orders` returns for this board, or empty. It only saves time.
@@ -542,7 +542,7 @@ fn Board.fit(self, truck: Int, members: [Int]) -> Group? {
   }
 
   owners = try fitting.find(@trucks[truck], members, @orders)
-  Group { truck, members: copy members, owners, needs: bulk.needed_by(members, @orders) }
+  Group(truck, members, owners, @orders)
 }
 
 // Of the trucks with a trip to spare, prefers the one that's least likely to need cleaning, then

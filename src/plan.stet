@@ -44,7 +44,7 @@ pub fn make(day: Cooperative, orders: [Order]) -> Plan {
 
   claim every left in result.waiting { left.has_true_reason(day.trucks) }
   claim result.serves_urgent_first(orders, day.trucks)
-  claim result.keeps_turns(orders)
+  claim result.passes_none_over(orders)
 
   groups = grouping.group(day, orders)
   rounds = List.filled_by(
@@ -147,8 +147,8 @@ spec fn Plan.serves_urgent_first(self, orders: [Order], trucks: [Truck]) -> Bool
 }
 
 // If an order is loaded, so is each more urgent one for its farm and feed whose minimum is no
-// larger.
-spec fn Plan.keeps_turns(self, orders: [Order]) -> Bool {
+// larger. group_rules.stet has the same rule for groups.
+spec fn Plan.passes_none_over(self, orders: [Order]) -> Bool {
   every at, order in orders {
     @waiting.map(left => left.order).count_of(order) > 0 or every earlier in 0..at {
       if can_stand_in(orders[earlier], order) { @times_loaded(orders[earlier]) > 0 }

@@ -40,7 +40,7 @@ proof fn accounts_for_orders(plan: Plan, groups: [Group], trucks: [Truck], order
     unplaced(orders.size, groups).map(at => orders[at]),
   )
   claim plan.has_each_once(orders) and plan.serves_urgent_first(orders, trucks)
-  claim plan.keeps_turns(orders)
+  claim plan.passes_none_over(orders)
 
   prove every order: Order {
     plan.times_loaded(order) == groups.sum(group => copies(order, group.members, orders))

@@ -135,7 +135,7 @@ fn Board.take_turn(edit self, order: Int, waiting: [Int]) -> List<Int> {
   }
 
   asking = waiting + [order]
-  var left = match @offer(order, stuck: []) {
+  var left = match @offer(order, stuck: none) {
     :refused => return asking
     :joined => copy waiting
 
@@ -257,8 +257,9 @@ fn Board.with_stand_in(self, group: Group, order: Int, other: Int) -> Group {
   Group(group.truck, members, group.owners, @orders)
 }
 
-// `stuck` is what `stuck_orders` returns for this board, or empty. It only saves time.
-fn Board.offer(edit self, order: Int, stuck: [List<Int>]) -> Placement {
+// Tries each way to place an order, from the one that disturbs the least. `stuck` only saves time.
+// It's what `stuck_orders` returns for this board, or none if that hasn't been worked out.
+fn Board.offer(edit self, order: Int, stuck: [List<Int>]?) -> Placement {
   proved require 0 <= order < @orders.size
   claim @answers(old self, order, result)
 
@@ -317,6 +318,25 @@ spec fn Board.has_place(self, place: Place, order: Int) -> Bool {
   }
 }
 
+// What taking a place did to the groups.
+type Change = pushed | replaced(at: Int, smaller: Group)
+
+fn Place.apply(take self, edit groups: List<Group>) -> Change {
+  at = @at else {
+    groups.push(@group)
+    return :pushed
+  }
+
+  :replaced(at, replace(edit groups[at], @group))
+}
+
+fn Change.undo(take self, edit groups: List<Group>) {
+  match take self {
+    :pushed => _ = groups.pop()
+    :replaced(at, smaller) => groups[at] = smaller
+  }
+}
+
 // Finds the nearest group that can take an order, on another truck if need be, or else a new group.
 fn Board.find_place(self, order: Int) -> Place? {
   proved require 0 <= order < @orders.size
@@ -342,16 +362,16 @@ fn Board.place(edit self, order: Int) -> Placement {
   claim @answers(old self, order, result)
 
   found = @find_place(order) else return :refused
-  at = found.at else {
-    @groups.push(found.group)
-    return :started
+  match found.apply(edit @groups) {
+    :pushed => :started
+    :replaced(at, smaller) if @groups[at].truck == smaller.truck => :joined
+    :replaced(_, _) => :added_by_moving
   }
-
-  smaller = replace(edit @groups[at], found.group)
-  if @groups[at].truck == smaller.truck { :joined } else { :added_by_moving }
 }
 
-// For each group, its first orders, up to one that could go somewhere else.
+// For each group, the orders that would have to stay on its truck if it gave up its trip. Only its
+// first orders count, up to one that could go somewhere else. `place_all` takes them in that order,
+// and once one has left, the board has changed, which may open a place for any that follow.
 fn Board.stuck_orders(self) -> List<List<Int>> {
   spare = @spare_trucks()
   @groups.map(each => {
@@ -382,15 +402,13 @@ fn Board.may_share(self, truck: Int, members: [Int], order: Int) -> Bool {
 
 // Gives an order the trip of a group whose orders can all be placed again. Without this, small
 // orders could hold the only truck that a large one fits. Changes nothing if it returns false.
-fn Board.make_room(edit self, order: Int, stuck: [List<Int>]) -> Bool {
+fn Board.make_room(edit self, order: Int, stuck: [List<Int>]?) -> Bool {
   proved require 0 <= order < @orders.size
   claim if result { @adds(old self, [order]) } else { identical(self, old self) }
 
   for at in 0..@groups.size {
     // Stuck orders can only follow this one, and no spare trip can carry it.
-    if stuck.get(at) is some(staying) and not @may_share(@groups[at].truck, staying, order) {
-      continue
-    }
+    if stuck is some(staying) and not @may_share(@groups[at].truck, staying[at], order) { continue }
 
     alone = @fit(@groups[at].truck, [order]) else continue
     displaced = replace(edit @groups[at], alone)
@@ -409,16 +427,9 @@ fn Board.place_all(edit self, members: [Int]) -> Bool {
 
   order = members.first() else return true
   found = @find_place(order) else return false
-  if found.at is some(at) {
-    smaller = replace(edit @groups[at], found.group)
-    if @place_all(members[1..]) { return true }
-    @groups[at] = smaller
-  } else {
-    @groups.push(found.group)
-    if @place_all(members[1..]) { return true }
-    _ = @groups.pop()
-  }
-
+  change = found.apply(edit @groups)
+  if @place_all(members[1..]) { return true }
+  change.undo(edit @groups)
   false
 }
 

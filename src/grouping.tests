@@ -260,7 +260,7 @@ test "knowing which orders are stuck never changes where an order goes" {
   var board = Board { trucks, limits, orders, nearby_km: 10, groups: [] }
   for order in 0..orders.size {
     var quick = copy board
-    expect quick.offer(order, board.stuck_orders()) == board.offer(order, stuck: [])
+    expect quick.offer(order, board.stuck_orders()) == board.offer(order, stuck: none)
     expect quick.groups == board.groups
   }
 }

@@ -29,7 +29,7 @@ Row is csv.Csv
 pub fn waiting(known: Cooperative) -> List<Order> {
   var orders = List<Order>(), ids = Set<Text>()
   for listed in known.waiting {
-    row = Row.of(listed).trimmed(known, spaces.trim)
+    row = Row.of(listed).trimmed(known, spaces.text_padding)
     place = "waiting order {row.order}"
     if not ids.add(row.order) { fail mistake(place, "it's listed twice") }
     if known.has_delivered(row.order) { fail mistake(place, "it was already delivered") }
@@ -41,22 +41,21 @@ pub fn waiting(known: Cooperative) -> List<Order> {
 
 fn Row.of(listed: WaitingOrder) -> Row {
   Row {
-    order: listed.order.trim(),
-    farm: listed.farm.trim(),
-    feed: listed.feed.trim(),
+    order: listed.order,
+    farm: listed.farm,
+    feed: listed.feed,
     min_kg: "{listed.min_kg}",
     max_kg: "{listed.max_kg}",
   }
 }
 
-// A farm's or a feed's own name may end in a no-break space, so one that's known is left as it is.
-fn Row.trimmed(self, known: Cooperative, trim: fn(Str) -> Text) -> Row {
+fn Row.trimmed(self, known: Cooperative, padding: AsciiSet) -> Row {
   Row {
-    order: trim(@order),
-    farm: if known.farms.any(listed => listed.name == @farm) { @farm } else { trim(@farm) },
-    feed: if known.feeds.any(listed => listed.name == @feed) { @feed } else { trim(@feed) },
-    min_kg: trim(@min_kg),
-    max_kg: trim(@max_kg),
+    order: spaces.trim(@order, padding),
+    farm: spaces.trim_name(@farm, padding, name => known.farms.any(listed => listed.name == name)),
+    feed: spaces.trim_name(@feed, padding, name => known.feeds.any(listed => listed.name == name)),
+    min_kg: spaces.trim(@min_kg, padding),
+    max_kg: spaces.trim(@max_kg, padding),
   }
 }
 
@@ -121,8 +120,7 @@ fn parse_rows(text: Str, known: Cooperative, waiting: [Order]) -> List<Order> {
 
   var orders = copy waiting, ids = Set<Text>()
   while reader.next() {
-    row = reader.decode<Row>(csv.RecordOptions { trim_cells: true })
-      .trimmed(known, spaces.trim_cell)
+    row = reader.decode<Row>().trimmed(known, spaces.cell_padding)
     if not is_name(row.order) {
       problem = "must not be blank or hold control characters"
       fail InvalidInput { message: "order: {problem}, on line {reader.line}" }

@@ -2,16 +2,25 @@
 // space separators, such as the no-break space, and they look just like a plain one.
 import unicode
 
+// The ASCII characters that are ignored around a value. In a row of the CSV, a line break isn't.
+pub const cell_padding = ascii_set(" \t")
+pub const text_padding = ascii_set(" \t\n\r\u{c}")
+
 pub fn is_space(char: Char) -> Bool { unicode.category(char) is :space_separator }
 
-// Also removes tabs.
-pub fn trim_cell(cell: Str) -> Str {
-  unicode.trim_where(cell, char => is_space(char) or char == '\t')
+// Removes the padding and the spaces around a text.
+pub fn trim(text: Str, padding: AsciiSet = text_padding) -> Str {
+  unicode.trim_where(
+    text,
+    char => is_space(char) or (u8.of(Int(char)) is some(byte) and padding.has(byte)),
+  )
 }
 
-// Also removes all that `Str.trim` does.
-pub fn trim(text: Str) -> Str {
-  unicode.trim_where(text, char => is_space(char) or char is '\t' | '\n' | '\r' | '\u{c}')
+// Like `trim`, for the name of a farm or a feed. A listed name may itself begin or end with a
+// no-break space, so the text is first looked up with only its padding removed.
+pub fn trim_name(text: Str, padding: AsciiSet, is_listed: fn(Str) -> Bool) -> Str {
+  spelled = text.trim_chars(padding)
+  if is_listed(spelled) { spelled } else { trim(spelled, padding) }
 }
 
 // The same text, with a plain space for each space.

@@ -10,6 +10,10 @@ pub type Amount = Int where 1 <= it <= 1_000_000_000
 // Names are printed on tickets, where a line break could pass for an instruction.
 pub type Name = Text where is_name(it), "must not be blank or hold control characters"
 
+// Name's message, for a reader that calls `is_name` itself. A `where` can't take its message from
+// a constant, so a test keeps the two alike.
+pub const name_rule = "must not be blank or hold control characters"
+
 pub fn is_name(text: Str) -> Bool {
   not text.is_blank() and not text.char_list().any(char => char.is_unsafe_to_print())
 }

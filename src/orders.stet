@@ -3,7 +3,9 @@ import csv
 import json
 import ./cooperative {
   Amount, Cooperative, Farm, Feed, InvalidInput, InvalidOption, Name, WaitingOrder, is_name,
+  name_rule,
 }
+import ./sheet
 import ./spaces
 
 pub data Order { id: Name, farm: Farm, feed: Feed, min_kg: Amount, max_kg: Amount }
@@ -108,56 +110,46 @@ spec fn begins_with(orders: [Order], waiting: [Order]) -> Bool {
 fn parse_rows(text: Str, known: Cooperative, waiting: [Order]) -> List<Order> {
   claim if succeeds { begins_with(result, waiting) }
 
-  // A French spreadsheet separates its cells with semicolons. Empty rows could sway the guess, and
-  // so could spaces that aren't plain.
-  separator = csv.guess_separator(blank_empty_rows(blank_empty_rows(spaces.plain(text), ','), ';'))
-  filled = blank_empty_rows(text, separator)
-  var reader = csv.named_reader(filled, separator)
-  reader.rename_columns(name => spaces.trim(name).lower_ascii())
-  for column in csv.column_names<Row>() {
-    if not reader.names.has(column) { fail mistake("line 1", "there's no column named {column}") }
-  }
-
+  separator = sheet.guess_separator(text)
+  filled = sheet.blank_empty_rows(text, separator)
+  var reader = sheet.named_reader(filled, separator, csv.column_names<Row>())
   var orders = copy waiting, ids = Set<Text>()
   while reader.next() {
     row = reader.decode<Row>().trimmed(known, spaces.cell_padding)
-    if not is_name(row.order) {
-      problem = "must not be blank or hold control characters"
-      fail InvalidInput { message: "order: {problem}, on line {reader.line}" }
-    }
-
-    place = "line {reader.line}"
-    if not ids.add(row.order) { fail mistake(place, "order {row.order} is listed twice") }
-    if known.has_delivered(row.order) {
-      fail mistake(place, "order {row.order} was already delivered")
-    }
-
-    if waiting.find_where(order => order.id == row.order) is some(turn) {
-      orders[turn] = row.change_range(waiting[turn], place)
-    } else {
-      orders.push(row.to_order(known, place))
-    }
+    row.check_number(known, reader.line, edit ids)
+    row.merge_into(edit orders, waiting, known, "line {reader.line}")
   }
 
   orders
 }
 
-// Turns each empty row below the header into a blank line, which a reader skips but still counts.
-// A named reader can't be left to find them, since it refuses a row that isn't as wide as the
-// header.
-fn blank_empty_rows(text: Str, separator: csv.Separator) -> Text {
-  var reader = csv.reader(text, separator), lines = text.split('\n').list(), is_header = true
-
-  // Invalid CSV is left for `parse_rows` to report, after any mistake in the rows above it.
-  while (reader.next() catch _ { false }) {
-    if not is_header and reader.row.all(cell => cell.char_list().all(spaces.is_space)) {
-      lines[reader.line - 1] = ""
-    }
-
-    is_header = false
+// `ids` has the numbers of the rows above, and gains this one.
+fn Row.check_number(self, known: Cooperative, line: Int, edit ids: Set<Text>) {
+  if not is_name(@order) {
+    fail InvalidInput { message: "order: {name_rule}, on line {line}" }
   }
 
-  lines.join("\n")
+  place = "line {line}"
+  if not ids.add(@order) { fail mistake(place, "order {@order} is listed twice") }
+  if known.has_delivered(@order) { fail mistake(place, "order {@order} was already delivered") }
+}
+
+// Changes the range of the waiting order that has this number, or else adds an order at the end.
+fn Row.merge_into(
+  self,
+  edit orders: List<Order>,
+  waiting: [Order],
+  known: Cooperative,
+  place: Str,
+) {
+  proved require begins_with(orders, waiting)
+  claim begins_with(orders, waiting)
+
+  if waiting.find_where(order => order.id == @order) is some(turn) {
+    orders[turn] = @change_range(waiting[turn], place)
+  } else {
+    orders.push(@to_order(known, place))
+  }
 }
 
 fn Row.to_order(self, known: Cooperative, place: Str) -> Order {

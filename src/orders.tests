@@ -180,6 +180,11 @@ test "a waiting order's number has to be text that can be printed" {
   expect waiting_complaint(`"7"`, number).starts_with(`"waiting[1].order": `)
 }
 
+test "a number that can't be printed gets the same complaint in both files" {
+  expect waiting_complaint(`"7"`, `"7\n8"`) == "\"waiting[1].order\": {name_rule}"
+  expect complaint("\"7\n8\",Kerbrat,pig,1,2") == "order: {name_rule}, on line 2"
+}
+
 test "an order that was delivered is refused, in the CSV and in the waiting list" {
   number = each("90", "91")
   expect merged([], "1,Kerbrat,pig,1,2\n {number} ,Kerbrat,pig,1,2")

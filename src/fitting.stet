@@ -74,7 +74,7 @@ pub spec fn is_thrifty(load: Load) -> Bool {
 
 fn is_small(truck: Truck) -> Bool { truck.compartments.size <= exact_fit.most_compartments }
 
-fn is_within_totals(truck: Truck, members: [Int], orders: [Order]) -> Bool {
+inline fn is_within_totals(truck: Truck, members: [Int], orders: [Order]) -> Bool {
   bulk.needed_by(members, orders).is_within(bulk.offered_by(truck))
 }
 

@@ -10,10 +10,9 @@ pub fn is_space(char: Char) -> Bool { unicode.category(char) is :space_separator
 
 // Removes the padding and the spaces around a text.
 pub fn trim(text: Str, padding: AsciiSet = text_padding) -> Str {
-  unicode.trim_where(
-    text,
-    char => is_space(char) or (u8.of(Int(char)) is some(byte) and padding.has(byte)),
-  )
+  unicode.trim_where(text, char => {
+    if Ascii.of(Int(char)) is some(byte) { padding.has(byte) } else { is_space(char) }
+  })
 }
 
 // Like `trim`, for the name of a farm or a feed. A listed name may itself begin or end with a

@@ -46,7 +46,7 @@ None.
   gets a trip of its own, even if that costs a cleanout.
 - A new load prefers the truck with the fewest traces that its feeds may not follow, then the one
   with the fewest trips so far, and then the smallest.
-- A load is as urgent as its most urgent order, and a truck makes its most urgent load first.
+- A load is as urgent as its most urgent order.
 - An order that gets no place in any other way tries a swap, in its own turn and whenever it's
   offered room. Two loads on different trucks exchange trips, each keeping all of its orders, and
   the order joins the closest load that a swap makes room on. That load's partner may be for farms
@@ -66,9 +66,8 @@ None.
 - When weight is short, each order gets its minimum, and the rest is shared in proportion to how
   much more each could take. An order's compartments are filled to the same level, before rounding.
 - The unloading order has the fewest pipe cleanouts, then the fewest on the road, then the shortest
-  round trip. A trip visits each farm once, and compartments can be emptied in any order. On a load
-  of up to 16 orders, no such unloading order has fewer cleanouts.
-- A delivery that isn't rounded, because of its minimum, isn't marked on the ticket.
+  round trip. Compartments can be emptied in any order. On a load of up to 16 orders, no unloading
+  order that visits each farm once has fewer cleanouts.
 
 ### Reading and saving
 - `never_after` goes one way: if dairy may not follow broiler, broiler may still follow dairy.
@@ -79,8 +78,6 @@ None.
   the names that `feeds`, `farms` and `trucks` give, or on the command line. If a farm's or a feed's
   own name begins or ends with a no-break space, an order that spells it just so is for that farm or
   feed.
-- Weights, volumes and densities are whole numbers from 1 to a billion, and a truck has at most
-  1,000 compartments.
 - All of `waiting` is checked, even an order that's cancelled or that the CSV gives a new range.
 - A mistake in the cooperative's file is reported first, then one in `--cancel`, in the CSV, in
   `--tickets`, in `--made`, and last a file that can't be saved.

@@ -60,9 +60,6 @@ fn Board.with_stand_in(self, group: Group, order: Int, other: Int) -> Group {
         or members[a] == members[b]
         or is_near(@orders[members[a]].farm, @orders[members[b]].farm, @nearby_km)
     }
-  } by {
-    prove identical(@orders[members[a]].farm, @orders[group.members[a]].farm)
-    prove identical(@orders[members[b]].farm, @orders[group.members[b]].farm)
   }
 
   Group(group.truck, members, group.owners, @orders)
